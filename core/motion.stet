@@ -1,0 +1,83 @@
+// Gives each choice a motion, and works out how long it takes to tell those motions apart.
+
+import ./options { Options }
+import ./point { Point }
+
+// Lag looks like a turn of the orbit. Two dots on opposite sides of one orbit are only safe while
+// that turn stays well short of the 180 degrees between them.
+const max_lag_degrees_for_pairs = 120.0
+
+// Over less of a turn than this, an arc is too much like a straight line.
+const min_arc_degrees = 288.0
+
+// Within a window, a dot has to gain this much on one at the next speed. Their paths then have a
+// correlation of less than 0.8.
+const min_gain_degrees = 162.0
+
+// Any shorter, and there are so few points that noise can match an orbit by chance.
+const min_window = 1600ms
+
+// As seen on a display whose y axis points down.
+pub type Direction = clockwise | counterclockwise
+
+// Steady travel around a circle. Angles run clockwise from the positive x axis.
+pub data Motion { degrees_per_second: F64, direction: Direction, start_degrees: F64 }
+
+// Returns the angle that the dot covers in a while, which is negative if it goes counterclockwise.
+pub fn Motion.degrees_in(self, elapsed: Duration) -> F64 {
+  degrees = @degrees_per_second * elapsed.float_seconds()
+  match @direction {
+    :clockwise => degrees
+    :counterclockwise => -degrees
+  }
+}
+
+// Returns the dot's offset from the center of an orbit of radius 1.
+pub fn Motion.offset_at(self, time: Duration) -> Point {
+  angle = (@start_degrees + @degrees_in(time)).floor_mod(360.0).to_radians()
+  Point { x: angle.cos(), y: angle.sin() }
+}
+
+// Returns a motion for each of `count` choices. The list takes every speed in turn, in alternating
+// directions, then every speed in its other direction, and then does both again half a turn on.
+pub fn assign(count: Size, options: Options) -> List<Motion> {
+  speeds = speed_count(count, options)
+  places = speeds * motions_per_speed(options)
+  List.filled_by(count, at => {
+    level = at % speeds
+    Motion {
+      degrees_per_second: F64(options.slowest) + F64(level) * speed_step(count, options),
+      direction: if (level + at / speeds) % 2 == 0 { :clockwise } else { :counterclockwise },
+      start_degrees: 360.0 * F64(at) / F64(places),
+    }
+  })
+}
+
+// Returns how much recent input has to be compared with the motions of `count` choices. More
+// choices need closer speeds, and those take longer to drift apart.
+pub fn window(count: Size, options: Options) -> Duration {
+  max(arc_time(options), time_to_cover(min_gain_degrees, speed_step(count, options)))
+}
+
+// Returns how long even the slowest dot takes to show that it's going around.
+fn arc_time(options: Options) -> Duration {
+  max(min_window, time_to_cover(min_arc_degrees, F64(options.slowest)))
+}
+
+fn time_to_cover(degrees: F64, degrees_per_second: F64) -> Duration {
+  Duration.from_float_seconds(degrees / degrees_per_second)
+    else panic("only billions of choices have speeds so close")
+}
+
+fn motions_per_speed(options: Options) -> Int {
+  lag_degrees = F64(options.fastest) * options.max_lag.float_seconds()
+  if lag_degrees <= max_lag_degrees_for_pairs { 4 } else { 2 }
+}
+
+fn speed_count(count: Size, options: Options) -> Int {
+  max(2, count.ceil_div(motions_per_speed(options)))
+}
+
+fn speed_step(count: Size, options: Options) -> F64 {
+  F64(options.fastest - options.slowest) / F64(speed_count(count, options) - 1)
+}

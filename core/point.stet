@@ -1,0 +1,10 @@
+// A position or an offset in a plane.
+pub data Point { x: F64, y: F64 }
+
+pub fn Point.plus(self, other: Point) -> Point { Point { x: @x + other.x, y: @y + other.y } }
+
+pub fn Point.minus(self, other: Point) -> Point { Point { x: @x - other.x, y: @y - other.y } }
+
+pub fn Point.times(self, factor: F64) -> Point { Point { x: @x * factor, y: @y * factor } }
+
+pub fn Point.length(self) -> F64 { @x.hypot(@y) }
