@@ -8,3 +8,5 @@ pub fn Point.minus(self, other: Point) -> Point { Point { x: @x - other.x, y: @y
 pub fn Point.times(self, factor: F64) -> Point { Point { x: @x * factor, y: @y * factor } }
 
 pub fn Point.length(self) -> F64 { @x.hypot(@y) }
+
+pub fn Point.is_finite(self) -> Bool { @x.is_finite() and @y.is_finite() }
