@@ -10,3 +10,9 @@ pub fn Point.times(self, factor: F64) -> Point { Point { x: @x * factor, y: @y *
 pub fn Point.length(self) -> F64 { @x.hypot(@y) }
 
 pub fn Point.is_finite(self) -> Bool { @x.is_finite() and @y.is_finite() }
+
+pub fn Point.divided_by(self, divisor: F64) -> Point { Point { x: @x / divisor, y: @y / divisor } }
+
+pub fn mean(points: [Point]) -> Point {
+  Point { x: points.sum(p => p.x), y: points.sum(p => p.y) }.divided_by(F64(points.size))
+}

@@ -1,0 +1,43 @@
+// Prepares raw input for matching. Nothing here uses a distance in the input's own units, since
+// those are unknown.
+
+import ./point { Point }
+
+const smoothing_period = 80ms
+
+pub data Sample { time: Duration, position: Point }
+
+// Measures the positions from their middle, in units of their typical distance from it, which
+// undoes any shift and uniform scaling. Returns no samples if most are at a single position.
+pub fn normalize(samples: [Sample]) -> List<Sample> {
+  if samples.is_empty() { return [] }
+
+  // Taking a quarter first keeps the distances finite, however large the positions are.
+  points = samples.map(sample => sample.position.times(0.25))
+  middle = Point { x: median(points.map(p => p.x)), y: median(points.map(p => p.y)) }
+  spread = median(points.map(p => p.minus(middle).length()))
+  if spread == 0.0 { return [] }
+
+  List.filled_by(samples.size, at => {
+    Sample { time: samples[at].time, position: points[at].minus(middle).divided_by(spread) }
+  })
+}
+
+fn median(take values: List<F64>) -> F64 {
+  require not values.is_empty()
+
+  values.sort()
+  values[values.size / 2]
+}
+
+// Averages the samples in each short period. That lowers the noise, and keeps a burst of samples
+// from outweighing the rest.
+pub fn smooth(samples: [Sample]) -> List<Sample> {
+  samples.chunks_by(sample => sample.time.round_down(smoothing_period)).map(run => {
+    start = run[0].time
+    Sample {
+      time: start + run.sum(sample => sample.time - start) / run.size,
+      position: point.mean(run.map(sample => sample.position)),
+    }
+  })
+}

@@ -1,0 +1,28 @@
+fn sample(time: Duration, x: F64, y: F64) -> Sample { Sample { time, position: Point { x, y } } }
+
+fn cross(shift: F64, scale: F64) -> List<Sample> {
+  [(1.0, 0.0), (0.0, 1.0), (0.0, 0.0), (-1.0, 0.0), (0.0, -1.0)].map(((x, y)) => {
+    sample(0s, shift + x * scale, y * scale - shift)
+  })
+}
+
+test "normalizing undoes a shift and a scaling" {
+  (shift, scale) = each((0.0, 1.0), (640.0, 25.0), (0.0, 1e-300), (0.0, F64.max_value()))
+  expect normalize(cross(shift, scale)) == cross(0.0, 1.0)
+}
+
+test "input that doesn't move has no shape" {
+  expect normalize([]).is_empty()
+  expect normalize(cross(0.1, 0.0)).is_empty()
+}
+
+test "smoothing averages the times and positions in each period" {
+  samples = [
+    sample(-10ms, 9.0, 9.0),
+    sample(10ms, 1.0, 2.0),
+    sample(70ms, 3.0, 6.0),
+    sample(400ms, 5.0, 5.0),
+  ]
+
+  expect smooth(samples) == [samples[0], sample(40ms, 2.0, 4.0), samples[3]]
+}
