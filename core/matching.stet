@@ -1,0 +1,54 @@
+// Compares input with a dot's path.
+//
+// Input that trails a circling dot traces the same circle, turned backward. So one least-squares
+// fit of a turn and a scale finds the lag too, and there's no need to try lags one by one.
+
+import ./motion { Motion }
+import ./point { Point }
+import ./trace { Sample }
+
+// The turn and scale that best map a dot's path onto the input.
+data Fit {
+  // Where that map takes the offset (1, 0).
+  gain: Point,
+
+  // How much the mapped path is like the input, from 0 to 1.
+  correlation: F64,
+}
+
+// Returns none if the input or the dot stays in one place.
+fn fit(samples: [Sample], motion: Motion) -> Fit? {
+  path = samples.map(sample => motion.offset_at(sample.time))
+  path_middle = point.mean(path)
+  input_middle = point.mean(samples.map(sample => sample.position))
+
+  var along = 0.0, across = 0.0, path_energy = 0.0, input_energy = 0.0
+  for at, sample in samples {
+    dot = path[at].minus(path_middle)
+    input = sample.position.minus(input_middle)
+    along += dot.x * input.x + dot.y * input.y
+    across += dot.x * input.y - dot.y * input.x
+    path_energy += dot.x * dot.x + dot.y * dot.y
+    input_energy += input.x * input.x + input.y * input.y
+  }
+
+  if path_energy == 0.0 or input_energy == 0.0 { return none }
+  covariance = Point { x: along, y: across }
+  Fit {
+    gain: covariance.divided_by(path_energy),
+    correlation: covariance.length() / (path_energy * input_energy).sqrt(),
+  }
+}
+
+// Returns the correlation, from -1 to 1, between the input and the dot's path at whichever lag up
+// to `max_lag` suits it best. Input that doesn't move scores 0.
+pub fn score(samples: [Sample], motion: Motion, max_lag: Duration) -> F64 {
+  best = fit(samples, motion) else return 0.0
+  turn = best.gain.y.atan2(best.gain.x).to_degrees()
+
+  // The turns that lag explains are those within half_range of -half_range.
+  half_range = motion.degrees_in(max_lag) / 2.0
+  from_middle = ((turn + half_range + 180.0).floor_mod(360.0) - 180.0).abs()
+  unexplained = max(from_middle - half_range.abs(), 0.0)
+  best.correlation * unexplained.to_radians().cos()
+}
