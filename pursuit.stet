@@ -6,14 +6,21 @@
 
 pub module
 
+import ./core/evidence { Evidence, Rules }
 import ./core/motion
 import ./core/options
 import ./core/point
+import ./core/trace { Sample }
+
+// A pause in the input that's longer than a blink may mean that someone else is there now.
+const max_gap = 500ms
 
 pub type Point = point.Point
 pub type Options = options.Options
 pub type Speed = options.Speed
 pub type Lag = options.Lag
+pub type Hold = options.Hold
+pub type Score = options.Score
 pub type Motion = motion.Motion
 pub type Direction = motion.Direction
 
@@ -21,8 +28,9 @@ pub type Direction = motion.Direction
 // say where to draw.
 pub data Choice { id: Text, center: Point, radius: F64 }
 
-// What to draw for a choice.
-pub data Dot { id: Text, position: Point }
+// What to draw for a choice. The confidence grows from 0 while the dot is followed, and the choice
+// is selected when it reaches 1.
+pub data Dot { id: Text, position: Point, confidence: F64 }
 
 // Each case holds the choice's id.
 pub type BadChoice = repeated_id(Text) | bad_orbit(Text)
@@ -36,10 +44,25 @@ BadChoice is Shown {
   }
 }
 
+pub type BadSample = not_finite | out_of_order
+
+BadSample is Shown {
+  fn text(self) -> Text {
+    match self {
+      :not_finite => "the sample's position isn't finite"
+      :out_of_order => "the sample's time is before the previous sample's"
+    }
+  }
+}
+
 pub type Selector {
   pub readonly choices: List<Choice>,
-  pub readonly motions: List<Motion>,  // One for each choice, in the same order.
-} where motions.size == choices.size
+  rules: Rules,
+  latest_time: Duration? = none,
+
+  // This is none until the first sample, and again after each selection.
+  evidence: Evidence? = none,
+} where rules.motions.size == choices.size
 
 pub fn Selector.new(choices: [Choice], settings: Options = Options {}) -> Selector fails BadChoice {
   var ids = Set<Text>()
@@ -49,7 +72,7 @@ pub fn Selector.new(choices: [Choice], settings: Options = Options {}) -> Select
     ids.add(choice.id)
   }
 
-  Selector { choices, motions: motion.assign(choices.size, settings) }
+  Selector { choices, rules: Rules.new(choices.size, settings) }
 }
 
 fn has_drawable_orbit(choice: Choice) -> Bool {
@@ -61,11 +84,58 @@ fn has_drawable_orbit(choice: Choice) -> Bool {
   choice.radius > 0.0 and reach.is_finite()
 }
 
+// Returns the motion of each choice, in the order of the choices.
+pub fn Selector.motions(self) -> [Motion] { @rules.motions }
+
+// Returns how much recent input is compared with the dots' paths. A selection takes this long, plus
+// the options' `hold`.
+pub fn Selector.window(self) -> Duration { @rules.window }
+
 // Returns each choice's dot at a time, in the order of the choices.
 pub fn Selector.dots(self, time: Duration) -> List<Dot> {
   List.filled_by(@choices.size, at => {
     choice = @choices[at]
-    offset = @motions[at].offset_at(time).times(choice.radius)
-    Dot { id: choice.id, position: choice.center.plus(offset) }
+    offset = @rules.motions[at].offset_at(time).times(choice.radius)
+    Dot { id: choice.id, position: choice.center.plus(offset), confidence: @confidence(at, time) }
   })
+}
+
+fn Selector.confidence(self, at: Size, time: Duration) -> F64 {
+  if @evidence is some(gathered) and not @is_stale(time) {
+    gathered.held[at].float_seconds() / @rules.options.hold.float_seconds()
+  } else {
+    0.0
+  }
+}
+
+fn Selector.is_stale(self, time: Duration) -> Bool {
+  @latest_time is some(latest) and time - latest > max_gap
+}
+
+// Takes one gaze or hand sample, and returns the id of the choice that it selects, if any.
+//
+// The time is on the same clock as for `dots`. The position can have any origin and any units, but
+// its axes have to point the same ways as the display's. While the tracker has nothing, as in a
+// blink, don't call this. A sample with the same time as the previous one is ignored, and one that
+// fails changes nothing.
+pub fn Selector.observe(edit self, time: Duration, position: Point) -> Text? fails BadSample {
+  if not position.is_finite() { fail :not_finite }
+  if @latest_time is some(latest) {
+    if time < latest { fail :out_of_order }
+    if time == latest { return none }
+  }
+
+  if @is_stale(time) { @evidence = none }
+  @latest_time = time
+
+  var gathered = @evidence.take() else Evidence.new(time, @rules)
+  if gathered.add(Sample { time, position }, @rules) is some(chosen) { return @choices[chosen].id }
+  @evidence = gathered
+  none
+}
+
+// Forgets all input, as for a new visitor or a clock that has been set back.
+pub fn Selector.reset(edit self) {
+  @latest_time = none
+  @evidence = none
 }

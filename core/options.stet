@@ -3,6 +3,8 @@
 pub type Speed = Int where 1 <= it <= 720
 
 pub type Lag = Duration where it >= 0s
+pub type Hold = Duration where it > 0s
+pub type Score = F64 where 0.0 < it <= 1.0
 
 pub data Options {
   // The dots' speeds are spread evenly over this range.
@@ -11,4 +13,10 @@ pub data Options {
 
   // How far the input may trail a dot, counting the person, the tracker and the display.
   max_lag: Lag = 250ms,
+
+  // The correlation with a dot's path that counts as following it.
+  min_score: Score = 0.85,
+
+  // How long a choice has to stay the clear leader. Its confidence grows to 1 over this time.
+  hold: Hold = 700ms,
 } where slowest < fastest

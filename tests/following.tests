@@ -1,0 +1,86 @@
+import ../pursuit { Options, Point }
+import ./visitor { feed, follow, menu, selected_ids, selections, with_noise }
+
+test "every choice can be selected, at any lag that's allowed" {
+  selector = menu(each(1, 2, 3, 5, 8, 12))
+  lag = each(0s, 120ms, 250ms)
+  for at in 0..selector.choices.size {
+    inputs = follow(selector, at, 7s, 8s + selector.window(), lag)
+    expect selected_ids(selector, inputs) == ["{at}"]
+  }
+}
+
+type Eighth = Int where 0 <= it < 8
+
+test "a noisy follower gets their choice and no other" (at: Eighth, lag_ms: u8, seed: u32) {
+  selector = menu(8)
+  start = 1ms * Int(seed)
+  inputs = follow(selector, at, start, start + 4s, 1ms * Int(lag_ms))
+  expect selected_ids(selector, with_noise(inputs, 0.4, seed)) == ["{at}"]
+}
+
+test "a selection takes the window and the hold, at any sample rate" {
+  selector = menu(4)
+  [only] = selections(selector, follow(selector, 2, 0s, 3s, rate: each(10, 30, 60, 1000)))
+    else panic("expected one selection")
+  expect only.id == "2" and 2.3s <= only.time <= 2.4s
+}
+
+test "slow dots and a long lag suit a hand" {
+  selector = menu(4, Options { slowest: 90, fastest: 180, max_lag: 700ms })
+  at = each(0..4)
+  inputs = follow(selector, at, 0s, 5s, each(0s, 700ms), rate: 30)
+  expect selected_ids(selector, with_noise(inputs, 0.2, 1)) == ["{at}"]
+}
+
+test "confidence grows for the followed choice alone" {
+  var selector = menu(4), levels = List<F64>()
+  for input in follow(selector, 1, 0s, 3s) {
+    if selector.observe(input.time, input.position) is not none { break }
+    dots = selector.dots(input.time)
+    expect dots.all(dot => dot.id == "1" or dot.confidence == 0.0)
+    levels.push(dots[1].confidence)
+  }
+
+  expect levels.is_sorted()
+  levels.dedup()
+  expect levels[0] == 0.0 and levels.size >= 10 and 0.9 < levels[levels.size - 1] < 1.0
+}
+
+test "no choices select nothing" {
+  expect selections(menu(0), follow(menu(1), 0, 0s, 3s)).is_empty()
+}
+
+test "a blink doesn't start the evidence again" {
+  selector = menu(4)
+  inputs = follow(selector, 3, 0s, 1s) + follow(selector, 3, 1.3s, 2.5s)
+  expect selected_ids(selector, inputs) == ["3"]
+}
+
+test "a long pause or a reset does" {
+  var selector = menu(4)
+  expect feed(edit selector, follow(selector, 3, 0s, 2.2s)).is_empty()
+  expect selector.dots(2.2s)[3].confidence > 0.5
+  expect selector.dots(2.8s)[3].confidence == 0.0
+  expect selections(selector, follow(selector, 3, 2.8s, 5s)).is_empty()
+
+  selector.reset()
+  expect selector.dots(2.2s)[3].confidence == 0.0
+  expect selected_ids(selector, follow(selector, 3, 0s, 3s)) == ["3"]
+}
+
+test "a bad or repeated sample changes nothing" {
+  var selector = menu(4)
+  _ = feed(edit selector, follow(selector, 0, 0s, 2s))
+  _ = selector.observe(2s, selector.dots(1.9s)[0].position)
+  before = selector
+
+  expect selector.observe(3s, Point { x: F64.nan(), y: 0.0 }) fails :not_finite
+  expect selector.observe(3s, Point { x: 0.0, y: F64.infinity() }) fails :not_finite
+  expect selector.observe(1s, Point { x: 0.0, y: 0.0 }) fails :out_of_order
+  expect selector.observe(2s, Point { x: 9.0, y: 9.0 }) is none
+
+  rest = follow(selector, 0, 2010ms, 3s)
+  expect selected_ids(selector, rest) == ["0"]
+  expect selections(selector, rest) == selections(before, rest)
+}

@@ -1,0 +1,72 @@
+// Simulated input, for the tests beside this file.
+
+import random
+import ../pursuit { Choice, Options, Point, Selector }
+
+pub data Input { time: Duration, position: Point }
+pub data Selection { time: Duration, id: Text }
+
+// Returns a row of choices with the ids "0", "1" and so on, whose orbits have a radius of 1.
+pub fn menu(count: Size, options: Options = Options {}) -> Selector {
+  choices = List.filled_by(count, at => {
+    Choice { id: "{at}", center: Point { x: 5.0 * F64(at), y: 0.0 }, radius: 1.0 }
+  })
+
+  Selector.new(choices, options) catch e { panic("{e}") }
+}
+
+// Samples a path from `start` until just before `end`.
+pub fn record(
+  start: Duration,
+  end: Duration,
+  path: fn(Duration) -> Point,
+  rate: Int = 60,
+) -> List<Input> {
+  var inputs = List<Input>()
+  for step in 0..(end - start) * rate / 1s {
+    time = start + 1s * step / rate
+    inputs.push(Input { time, position: path(time) })
+  }
+
+  inputs
+}
+
+pub fn follow(
+  selector: Selector,
+  at: Size,
+  start: Duration,
+  end: Duration,
+  lag: Duration = 100ms,
+  rate: Int = 60,
+) -> List<Input> {
+  record(start, end, time => selector.dots(time - lag)[at].position, rate)
+}
+
+// The deviation is for each axis, in orbit radii.
+pub fn with_noise(inputs: [Input], deviation: F64, seed: Int) -> List<Input> {
+  var rng = random.new(seed)
+  inputs.map(input => {
+    noise = Point { x: rng.normal(), y: rng.normal() }.times(deviation)
+    Input { ..input, position: input.position.plus(noise) }
+  })
+}
+
+pub fn feed(edit selector: Selector, inputs: [Input]) -> List<Selection> {
+  var selections = List<Selection>()
+  for input in inputs {
+    if selector.observe(input.time, input.position) is some(id) {
+      selections.push(Selection { time: input.time, id })
+    }
+  }
+
+  selections
+}
+
+// Feeds a copy of the selector.
+pub fn selections(take selector: Selector, inputs: [Input]) -> List<Selection> {
+  feed(edit selector, inputs)
+}
+
+pub fn selected_ids(selector: Selector, inputs: [Input]) -> List<Text> {
+  selections(selector, inputs).map(selection => selection.id)
+}
