@@ -16,15 +16,20 @@ const max_credit = 100ms
 const min_points = 12
 
 // What input is judged by.
-pub data Rules { motions: List<Motion>, window: Duration, options: Options }
+pub data Rules { motions: List<Motion>, window: Duration, recent_span: Duration, options: Options }
 
 pub fn Rules.new(count: Size, options: Options) -> Rules {
-  Rules { motions: motion.assign(count, options), window: motion.window(count, options), options }
+  Rules {
+    motions: motion.assign(count, options),
+    window: motion.window(count, options),
+    recent_span: motion.recent_span(options),
+    options,
+  }
 }
 
-// Returns the choice whose path the samples clearly match.
-fn Rules.leader(self, samples: [Sample]) -> Size? {
-  points = trace.smooth(trace.normalize(samples))
+// Returns the choice whose path the normalized samples clearly match.
+fn Rules.leader(self, shape: [Sample]) -> Size? {
+  points = trace.smooth(shape)
   if points.size < min_points { return none }
   scores = @motions.map(each_motion => matching.score(points, each_motion, @options.max_lag))
   decision.clear_leader(scores, @options.min_score)
@@ -54,7 +59,8 @@ pub fn Evidence.add(edit self, sample: Sample, rules: Rules) -> Size? {
   @judged_to = sample.time
   @samples.retain(kept => sample.time - kept.time <= rules.window)
 
-  leader = rules.leader(@samples)
+  shape = trace.normalize(@samples)
+  leader = rules.leader(shape)
   credit = min(elapsed, max_credit)
 
   // Confidence fades and isn't dropped, so that a moment of noise only delays a selection.
@@ -62,7 +68,12 @@ pub fn Evidence.add(edit self, sample: Sample, rules: Rules) -> Size? {
     if at != leader { held = max(held - credit * 2, 0s) }
   }
 
+  // The leader only gains while the input is moving with its dot.
   chosen = try leader
+  since = sample.time - rules.recent_span
+  if not trace.has_moved(@samples, since) { return none }
+  if not matching.keeps_pace(shape, since, rules.motions[chosen]) { return none }
+
   @held[chosen] += credit
   if @held[chosen] >= rules.options.hold { chosen } else { none }
 }

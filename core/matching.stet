@@ -7,6 +7,10 @@ import ./motion { Motion }
 import ./point { Point }
 import ./trace { Sample }
 
+// How far the newest input's fit may be from the whole window's, as a share of the latter. Input
+// that has stopped is off by 1.
+const max_gain_change = 0.5
+
 // The turn and scale that best map a dot's path onto the input.
 data Fit {
   // Where that map takes the offset (1, 0).
@@ -51,4 +55,13 @@ pub fn score(samples: [Sample], motion: Motion, max_lag: Duration) -> F64 {
   from_middle = ((turn + half_range + 180.0).floor_mod(360.0) - 180.0).abs()
   unexplained = max(from_middle - half_range.abs(), 0.0)
   best.correlation * unexplained.to_radians().cos()
+}
+
+// Returns whether the input since a time moves with the dot as the whole of it does. A good score
+// alone can come from a few glances that happen to lie on a circle, or from following that has
+// since stopped.
+pub fn keeps_pace(samples: [Sample], since: Duration, motion: Motion) -> Bool {
+  whole = fit(samples, motion) else return false
+  recent = fit(samples.filter(sample => sample.time >= since), motion) else return false
+  recent.gain.minus(whole.gain).length() <= max_gain_change * whole.gain.length()
 }

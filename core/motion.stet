@@ -59,6 +59,9 @@ pub fn window(count: Size, options: Options) -> Duration {
   max(arc_time(options), time_to_cover(min_gain_degrees, speed_step(count, options)))
 }
 
+// Returns how much of the newest input shows whether a dot is still being followed.
+pub fn recent_span(options: Options) -> Duration { arc_time(options) / 4 }
+
 // Returns how long even the slowest dot takes to show that it's going around.
 fn arc_time(options: Options) -> Duration {
   max(min_window, time_to_cover(min_arc_degrees, F64(options.slowest)))

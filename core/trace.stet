@@ -41,3 +41,9 @@ pub fn smooth(samples: [Sample]) -> List<Sample> {
     }
   })
 }
+
+// Returns whether the samples since a time are at more than one position.
+pub fn has_moved(samples: [Sample], since: Duration) -> Bool {
+  newest = samples.last() else return false
+  samples.any(sample => sample.time >= since and sample.position != newest.position)
+}

@@ -1,0 +1,56 @@
+// A person who isn't following any dot, or who has stopped, shouldn't select anything.
+
+import random
+import ../pursuit { Point }
+import ./visitor { Input, follow, menu, record, selections, with_noise }
+
+test "stopping just before a selection cancels it" {
+  selector = menu(8)
+  followed = follow(selector, each(0..8), 0s, 1.9s)
+  stop = followed[followed.size - 1].position
+  frozen = record(1.9s, 4s, _ => stop)
+  expect selections(selector, followed + with_noise(frozen, each(0.0, 0.02), 1)).is_empty()
+}
+
+test "a straight sweep selects nothing" {
+  angle = F64(each(0..8) * 45).to_radians()
+  heading = Point { x: angle.cos(), y: angle.sin() }
+  inputs = record(0s, 6s, time => heading.times(time.float_seconds()))
+  expect selections(menu(8), inputs).is_empty()
+}
+
+test "waving from side to side selects nothing" {
+  selector = menu(8)
+  inputs = follow(selector, each(0..8), 0s, 6s).map(input => {
+    Input { ..input, position: Point { x: input.position.x, y: 0.0 } }
+  })
+
+  expect selections(selector, inputs).is_empty()
+}
+
+test "five minutes of looking around select nothing" {
+  var rng = random.new(1), inputs = List<Input>(), now = 0s
+  while now < 5m {
+    spot = Point { x: 20.0 * rng.float(), y: 15.0 * rng.float() }
+    end = now + 1ms * rng.between(150, 600)
+    inputs.append(record(now, end, _ => spot))
+    now = end
+  }
+
+  expect selections(menu(8), with_noise(inputs, 0.3, 2)).is_empty()
+}
+
+test "five minutes of a drifting tracker select nothing" {
+  var rng = random.new(1), position = Point { x: 0.0, y: 0.0 }
+  inputs = record(0s, 5m, _ => {
+    position = position.plus(Point { x: rng.normal(), y: rng.normal() })
+    position
+  })
+
+  expect selections(menu(8), inputs).is_empty()
+}
+
+test "samples too sparse to show an orbit select nothing" {
+  selector = menu(4)
+  expect selections(selector, follow(selector, 0, 0s, 20s, rate: 4)).is_empty()
+}
