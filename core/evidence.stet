@@ -68,10 +68,12 @@ pub fn Evidence.add(edit self, sample: Sample, rules: Rules) -> Size? {
     if at != leader { held = max(held - credit * 2, 0s) }
   }
 
-  // The leader only gains while the input is moving with its dot.
+  // The leader only gains while the input is moving with its dot. If the newest sample was
+  // dropped as a stray, the person may have looked away.
   chosen = try leader
   since = sample.time - rules.recent_span
   if not trace.has_moved(@samples, since) { return none }
+  if shape.last()?.time != sample.time { return none }
   if not matching.keeps_pace(shape, since, rules.motions[chosen]) { return none }
 
   @held[chosen] += credit

@@ -5,10 +5,14 @@ import ./point { Point }
 
 const smoothing_period = 80ms
 
+// In typical distances from the middle. A sample further out is a glitch or a glance elsewhere.
+const max_distance = 3.0
+
 pub data Sample { time: Duration, position: Point }
 
 // Measures the positions from their middle, in units of their typical distance from it, which
-// undoes any shift and uniform scaling. Returns no samples if most are at a single position.
+// undoes any shift and uniform scaling, and drops the strays. Returns no samples if most are at a
+// single position.
 pub fn normalize(samples: [Sample]) -> List<Sample> {
   if samples.is_empty() { return [] }
 
@@ -18,9 +22,11 @@ pub fn normalize(samples: [Sample]) -> List<Sample> {
   spread = median(points.map(p => p.minus(middle).length()))
   if spread == 0.0 { return [] }
 
-  List.filled_by(samples.size, at => {
+  scaled = List.filled_by(samples.size, at => {
     Sample { time: samples[at].time, position: points[at].minus(middle).divided_by(spread) }
   })
+
+  scaled.filter(sample => sample.position.length() <= max_distance)
 }
 
 fn median(take values: List<F64>) -> F64 {

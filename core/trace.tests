@@ -26,3 +26,8 @@ test "smoothing averages the times and positions in each period" {
 
   expect smooth(samples) == [samples[0], sample(40ms, 2.0, 4.0), samples[3]]
 }
+
+test "normalizing drops a sample that's far from the rest" {
+  shape = normalize(cross(0.0, 1.0) + [sample(1s, 50.0, 0.0)])
+  expect shape.map(kept => kept.time) == [0s, 0s, 0s, 0s, 0s]
+}

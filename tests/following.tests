@@ -84,3 +84,11 @@ test "a bad or repeated sample changes nothing" {
   expect selected_ids(selector, rest) == ["0"]
   expect selections(selector, rest) == selections(before, rest)
 }
+
+test "a tracker's wild readings don't get in the way" {
+  selector = menu(8)
+  var inputs = with_noise(follow(selector, 5, 0s, 3s), 0.2, 1)
+  wild = Point { x: each(-40.0, F64.max_value()), y: 0.0 }
+  for at in 0..inputs.size by 13 { inputs[at].position = wild }
+  expect selected_ids(selector, inputs) == ["5"]
+}

@@ -54,3 +54,10 @@ test "samples too sparse to show an orbit select nothing" {
   selector = menu(4)
   expect selections(selector, follow(selector, 0, 0s, 20s, rate: 4)).is_empty()
 }
+
+test "looking away just before a selection cancels it" {
+  selector = menu(8)
+  followed = follow(selector, each(0..8), 0s, 2.2s)
+  away = record(2.2s, 5s, _ => Point { x: -20.0, y: 9.0 })
+  expect selections(selector, with_noise(followed + away, 0.05, 1)).is_empty()
+}
