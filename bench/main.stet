@@ -1,0 +1,87 @@
+// Measures accuracy and speed on simulated people. Every orbit has a radius of 1.
+
+import random
+import ../pursuit { Choice, Point, Selector }
+
+const trials = 200
+
+fn menu(count: Size) -> Selector {
+  Selector.new(List.filled_by(count, at => {
+    Choice { id: "{at}", center: Point { x: 0.0, y: 0.0 }, radius: 1.0 }
+  }))
+}
+
+fn jitter(edit rng: random.Rng, deviation: F64) -> Point {
+  Point { x: rng.normal(), y: rng.normal() }.times(deviation)
+}
+
+// Follows one dot for up to 10 seconds at 60 Hz, and returns what was selected and how soon.
+fn trial(edit rng: random.Rng, count: Size, at: Size, noise: F64) -> (Text, Duration)? {
+  var selector = menu(count)
+  start = 1ms * rng.below(60_000)
+  lag = 1ms * rng.between(0, 250)
+  for step in 0..600 {
+    elapsed = 1s * step / 60
+    position = selector.dots(start + elapsed - lag)[at].position.plus(jitter(edit rng, noise))
+    if selector.observe(start + elapsed, position) is some(id) { return (id, elapsed) }
+  }
+
+  none
+}
+
+fn report_following(count: Size, noise: F64) {
+  var rng = random.new(count), times = List<Duration>(), wrong = 0
+  for round in 0..trials {
+    (id, elapsed) = trial(edit rng, count, round % count, noise) else continue
+    if id == "{round % count}" { times.push(elapsed) } else { wrong += 1 }
+  }
+
+  median = if times.sorted().get(times.size / 2) is some(time) { "{time.ms()} ms" } else { "none" }
+  Console.print(
+    "{count} choices, noise {noise}: {times.size} right and {wrong} wrong of {trials}, median {median}"
+  )
+}
+
+// Feeds an hour of input that follows no dot.
+fn report_idle(name: Str, count: Size, rate: Int, next_position: fn() -> Point) {
+  var selector = menu(count), fired = 0
+  started = Clock.monotonic()
+  for step in 0..3600 * rate {
+    if selector.observe(1s * step / rate, next_position()) is not none { fired += 1 }
+  }
+
+  spent = Clock.monotonic() - started
+  Console.print(
+    "an hour of {name}, {count} choices, {rate} Hz: {fired} selected, in {spent.ms()} ms"
+  )
+}
+
+fn main() {
+  for count in [4, 8, 12, 24] {
+    for noise in [0.2, 0.5, 0.8] { report_following(count, noise) }
+  }
+
+  var rng = random.new(1)
+  report_idle("jitter", 8, 10, () => jitter(edit rng, 1.0))
+  report_idle("jitter", 8, 1000, () => jitter(edit rng, 1.0))
+  report_idle("jitter", 40, 60, () => jitter(edit rng, 1.0))
+
+  var position = Point { x: 0.0, y: 0.0 }
+  report_idle("drift", 8, 60, () => {
+    position = position.plus(jitter(edit rng, 1.0))
+    position
+  })
+
+  report_idle("looking around", 8, 60, () => {
+    if rng.chance(0.05) { position = jitter(edit rng, 6.0) }
+    position.plus(jitter(edit rng, 0.3))
+  })
+
+  // A hand on a spring that's pushed at random makes smooth loops, some of them like an orbit.
+  var velocity = Point { x: 0.0, y: 0.0 }
+  report_idle("a wandering hand", 8, 60, () => {
+    velocity = velocity.times(0.95).minus(position.times(0.001)).plus(jitter(edit rng, 1.0))
+    position = position.plus(velocity)
+    position
+  })
+}
