@@ -92,3 +92,52 @@ test "a tracker's wild readings don't get in the way" {
   for at in 0..inputs.size by 13 { inputs[at].position = wild }
   expect selected_ids(selector, inputs) == ["5"]
 }
+
+test "a large menu works too" {
+  selector = menu(40)
+  at = each(0, 9, 14, 25, 39)
+  inputs = follow(selector, at, 0s, selector.window() + 1s, rate: 20)
+  expect selected_ids(selector, with_noise(inputs, 0.2, at)) == ["{at}"]
+}
+
+test "any range of speeds works" {
+  (slowest, fastest) = each((20, 40), (30, 720), (100, 130), (360, 480), (600, 720))
+  max_lag = each(0s, 250ms, 2s)
+  selector = menu(6, Options { slowest, fastest, max_lag })
+  for at in 0..6 {
+    inputs = follow(selector, at, 0s, selector.window() + 1s, max_lag, rate: 25)
+    expect selected_ids(selector, inputs) == ["{at}"]
+  }
+}
+
+test "a follower who lags more than is allowed doesn't get another choice" {
+  selector = menu(each(8, 12))
+  lag = each(350ms, 450ms)
+  for at in 0..selector.choices.size {
+    inputs = with_noise(follow(selector, at, 0s, 8s, lag, rate: 30), 0.2, at)
+    expect selected_ids(selector, inputs).all(id => id == "{at}")
+  }
+}
+
+test "times can be negative, or counted from 1970" {
+  selector = menu(4)
+  start = each(-1s, 500_000h)
+  expect selected_ids(selector, follow(selector, 1, start, start + 3s)) == ["1"]
+}
+
+test "no input panics or takes a confidence out of range" (
+  start: Duration,
+  steps: List<(u8, Point)>,
+) {
+  var selector = menu(3), now = start
+  _ = feed(edit selector, follow(selector, 0, start - 2s, start))
+  for (ms, position) in steps {
+    now += 1ms * Int(ms)
+    _ = selector.observe(now, position) catch e {
+      expect e == :not_finite and not position.is_finite()
+      continue
+    }
+
+    expect selector.dots(now).all(dot => 0.0 <= dot.confidence <= 1.0)
+  }
+}

@@ -44,7 +44,7 @@ test "nor does a steady gaze through a noisy tracker" (seed: u32) {
 }
 
 test "input halfway between two dots selects neither" {
-  selector = menu(each(2, 4, 8))
+  selector = menu(each(2, 4, 8, 12))
   lag = each(0s, 120ms, 250ms)
   for a in 0..selector.choices.size {
     for b in 0..a {
