@@ -6,6 +6,8 @@
 
 pub module
 
+must only panic explicitly
+
 import ./core/evidence { Evidence, Rules }
 import ./core/motion
 import ./core/options
@@ -63,6 +65,7 @@ pub type Selector {
   // This is none until the first sample, and again after each selection.
   evidence: Evidence? = none,
 } where rules.motions.size == choices.size
+  claim if @evidence is some(gathered) { gathered.held.size == @choices.size }
 
 pub fn Selector.new(choices: [Choice], settings: Options = Options {}) -> Selector fails BadChoice {
   var ids = Set<Text>()
@@ -101,6 +104,8 @@ pub fn Selector.dots(self, time: Duration) -> List<Dot> {
 }
 
 fn Selector.confidence(self, at: Size, time: Duration) -> F64 {
+  require at < @choices.size
+
   if @evidence is some(gathered) and not @is_stale(time) {
     gathered.held[at].float_seconds() / @rules.options.hold.float_seconds()
   } else {
@@ -112,6 +117,24 @@ fn Selector.is_stale(self, time: Duration) -> Bool {
   @latest_time is some(latest) and time - latest > max_gap
 }
 
+spec fn Selector.samples(self) -> [Sample] {
+  if @evidence is some(gathered) { gathered.samples } else { [] }
+}
+
+// These three let proved.stet speak of a selector's private state.
+internal spec fn Selector.has_only_seen(self, position: Point) -> Bool {
+  every kept in @samples() { identical(kept.position, position) }
+}
+
+// Says that all of the selector's evidence is from after a time.
+internal spec fn Selector.is_fresh_since(self, time: Duration) -> Bool {
+  @latest_time is some(latest)
+    and latest >= time
+    and if @evidence is some(gathered) { gathered.ready_at >= time + @rules.window }
+}
+
+internal spec fn Selector.hold(self) -> Duration { @rules.options.hold }
+
 // Takes one gaze or hand sample, and returns the id of the choice that it selects, if any.
 //
 // The time is on the same clock as for `dots`. The position can have any origin and any units, but
@@ -119,6 +142,24 @@ fn Selector.is_stale(self, time: Duration) -> Bool {
 // blink, don't call this. A sample with the same time as the previous one is ignored, and one that
 // fails changes nothing.
 pub fn Selector.observe(edit self, time: Duration, position: Point) -> Text? fails BadSample {
+  claim fails == (not position.is_finite() or (old @latest_time is some(before) and time < before))
+  claim if fails { identical(self, old self) }
+  claim identical(@choices, old @choices) and identical(@rules, old @rules)
+
+  // A selection is the choice that the evidence picked, and it leaves no evidence behind.
+  claim if succeeds and result is some(id) {
+    any at in 0..@choices.size { @choices[at].id == id and Evidence.add returned some(at) }
+  }
+
+  claim if succeeds and result is not none { @evidence is none and @latest_time == time }
+
+  // It takes input that has just been moving.
+  claim if succeeds and result is not none {
+    trace.moved_from((old self).samples(), time - @rules.recent_span, position)
+  }
+
+  claim if (old self).has_only_seen(position) { @has_only_seen(position) }
+
   if not position.is_finite() { fail :not_finite }
   if @latest_time is some(latest) {
     if time < latest { fail :out_of_order }

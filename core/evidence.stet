@@ -17,6 +17,7 @@ const min_points = 12
 
 // What input is judged by.
 pub data Rules { motions: List<Motion>, window: Duration, recent_span: Duration, options: Options }
+  where window > 0s
 
 pub fn Rules.new(count: Size, options: Options) -> Rules {
   Rules {
@@ -27,40 +28,67 @@ pub fn Rules.new(count: Size, options: Options) -> Rules {
   }
 }
 
-// Returns the choice whose path the normalized samples clearly match.
-fn Rules.leader(self, shape: [Sample]) -> Size? {
+// Returns how well the normalized samples match each motion, or no scores if they're too few.
+pub fn Rules.scores(self, shape: [Sample]) -> List<F64> {
+  claim result.size == 0 or result.size == @motions.size
+
   points = trace.smooth(shape)
-  if points.size < min_points { return none }
-  scores = @motions.map(each_motion => matching.score(points, each_motion, @options.max_lag))
-  decision.clear_leader(scores, @options.min_score)
+  if points.size < min_points { return [] }
+  @motions.map(each_motion => matching.score(points, each_motion, @options.max_lag))
 }
 
 // What one unbroken run of input has shown.
 pub type Evidence {
-  samples: List<Sample>,
+  pub readonly samples: List<Sample>,
 
-  // Judging has accounted for the time up to here. It starts at the end of the first full window.
+  // The end of the first full window.
+  pub readonly ready_at: Duration,
+
+  // Judging has accounted for the time from ready_at up to here.
   judged_to: Duration,
 
   // How long each choice has been the clear leader.
   pub readonly held: List<Duration>,
 }
+  claim @ready_at <= @judged_to
+  claim every held in @held { 0s <= held <= @judged_to - @ready_at }
 
 pub fn Evidence.new(start: Duration, rules: Rules) -> Evidence {
-  held = List.filled(rules.motions.size, 0s)
-  Evidence { samples: [], judged_to: start + rules.window, held }
+  ready_at = start + rules.window
+  Evidence { samples: [], ready_at, judged_to: ready_at, held: List.filled(rules.motions.size, 0s) }
 }
 
 // Adds a sample that's later than the others, and returns the choice that it selects.
 pub fn Evidence.add(edit self, sample: Sample, rules: Rules) -> Size? {
+  require @held.size == rules.motions.size
+
+  claim @ready_at == old @ready_at and @held.size == old @held.size
+  claim every kept in @samples {
+    identical(kept, sample) or any before in old @samples { identical(kept, before) }
+  }
+
+  claim if result is some(chosen) {
+    decision.is_clear_leader(
+      rules.scores(trace.normalize(@samples)),
+      chosen,
+      rules.options.min_score,
+    )
+  }
+
+  claim if result is not none { sample.time - @ready_at >= rules.options.hold }
+  claim if result is not none {
+    trace.moved_from(@samples, sample.time - rules.recent_span, sample.position)
+  }
+
   @samples.push(sample)
   elapsed = sample.time - @judged_to
   if elapsed < judging_period { return none }
   @judged_to = sample.time
   @samples.retain(kept => sample.time - kept.time <= rules.window)
+  prove identical(@samples.last(), some(sample))
 
   shape = trace.normalize(@samples)
-  leader = rules.leader(shape)
+  leader = decision.clear_leader(rules.scores(shape), rules.options.min_score)
   credit = min(elapsed, max_credit)
 
   // Confidence fades and isn't dropped, so that a moment of noise only delays a selection.

@@ -48,8 +48,14 @@ pub fn smooth(samples: [Sample]) -> List<Sample> {
   })
 }
 
+pub spec fn moved_from(samples: [Sample], since: Duration, position: Point) -> Bool {
+  any sample in samples { sample.time >= since and sample.position != position }
+}
+
 // Returns whether the samples since a time are at more than one position.
 pub fn has_moved(samples: [Sample], since: Duration) -> Bool {
+  claim result == (samples.last() is some(newest) and moved_from(samples, since, newest.position))
+
   newest = samples.last() else return false
   samples.any(sample => sample.time >= since and sample.position != newest.position)
 }

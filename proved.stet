@@ -1,0 +1,40 @@
+// Laws about a series of calls. This file is only here for its proofs, and users can't import it.
+
+import ./core/trace { Sample }
+import ./pursuit { Choice, Options, Point, Selector }
+
+// Input that stays at one position never selects anything.
+pub fn selects_while_still(
+  choices: [Choice],
+  options: Options,
+  position: Point,
+  times: [Duration],
+) -> Bool {
+  claim not result
+
+  var selector = Selector.new(choices, options) catch _ { return false }
+  for time in times {
+    invariant selector.has_only_seen(position)
+
+    selected = selector.observe(time, position) catch _ { continue }
+    if selected is not none { return true }
+  }
+
+  false
+}
+
+// Whatever follows a selection, the next one takes a whole new window and hold. If `first` selects
+// something, this returns the time of the next selection.
+pub fn next_selection(edit selector: Selector, first: Sample, rest: [Sample]) -> Duration? {
+  claim if result is some(time) { time - (first.time + selector.window()) >= selector.hold() }
+
+  _ = try (selector.observe(first.time, first.position) catch _ { return none })
+  for sample in rest {
+    invariant selector.is_fresh_since(first.time)
+
+    selected = selector.observe(sample.time, sample.position) catch _ { continue }
+    if selected is not none { return sample.time }
+  }
+
+  none
+}
