@@ -12,3 +12,12 @@
 4. If it's nearly a tie between two choices, neither is selected.
 5. Nothing that I did before a selection counts toward the next one.
 6. No two dots move so alike that following one could be taken for following the other.
+
+## Other rules
+- A pause of more than 500 ms in the samples discards the evidence, and confidence shows as 0. A shorter one, such as a blink, doesn't.
+- A sample with the same time as the one before it is ignored.
+- Confidence stays at 0 until there's a full window of input. It grows only for the clear leader, while the newest input keeps pace with its dot. It fades twice as fast once the choice stops leading, and every choice's is 0 after a selection.
+- A sample far from the rest of the window is left out of the match.
+- There's no limit on the number of choices, and having none is allowed. A choice's motion depends on its place in the list, the number of choices and the options.
+- If `max_lag` covers more than 120 degrees at the fastest speed, no two dots share both a speed and a direction, so more than four choices take longer.
+- "Clockwise" is for a display whose y axis points down, and angles start from its positive x axis.

@@ -90,8 +90,8 @@ fn has_drawable_orbit(choice: Choice) -> Bool {
 // Returns the motion of each choice, in the order of the choices.
 pub fn Selector.motions(self) -> [Motion] { @rules.motions }
 
-// Returns how much recent input is compared with the dots' paths. A selection takes this long, plus
-// the options' `hold`.
+// Returns how much recent input is compared with the dots' paths. The first selection, and each one
+// after it, takes at least this long plus the options' `hold`.
 pub fn Selector.window(self) -> Duration { @rules.window }
 
 // Returns each choice's dot at a time, in the order of the choices.
