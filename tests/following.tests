@@ -1,5 +1,5 @@
 import ../pursuit { Options, Point }
-import ./visitor { feed, follow, menu, selected_ids, selections, with_noise }
+import ./visitor { feed, follow, menu, record, selected_ids, selections, with_noise }
 
 test "every choice can be selected, at any lag that's allowed" {
   selector = menu(each(1, 2, 3, 5, 8, 12))
@@ -140,4 +140,16 @@ test "no input panics or takes a confidence out of range" (
 
     expect selector.dots(now).all(dot => 0.0 <= dot.confidence <= 1.0)
   }
+}
+
+test "where a person looked before doesn't lead to a wrong choice" (x: i8, y: i8, seed: u32) {
+  selector = menu(each(8, 16))
+  at = seed % selector.choices.size
+  spot = selector.choices[at].center.plus(Point { x: F64(x), y: F64(y) }.times(0.1))
+  start = 4s + 1ms * Int(seed % 1000)
+  inputs = record(0s, start, _ => spot, rate: 30)
+    + follow(selector, at, start, start + selector.window() + 2s, rate: 30)
+
+  ids = selected_ids(selector, with_noise(inputs, 0.3, seed))
+  expect not ids.is_empty() and ids.all(id => id == "{at}")
 }
