@@ -85,7 +85,6 @@ pub fn Evidence.add(edit self, sample: Sample, rules: Rules) -> Size? {
   if elapsed < judging_period { return none }
   @judged_to = sample.time
   @samples.retain(kept => sample.time - kept.time <= rules.window)
-  prove identical(@samples.last(), some(sample))
 
   shape = trace.normalize(@samples)
   leader = decision.clear_leader(rules.scores(shape), rules.options.min_score)
