@@ -66,8 +66,13 @@ pub type Selector {
   evidence: Evidence? = none,
 } where rules.motions.size == choices.size
   claim if @evidence is some(gathered) { gathered.held.size == @choices.size }
+  claim if @evidence is some(gathered) { gathered.held.all(held => held < @rules.options.hold) }
 
 pub fn Selector.new(choices: [Choice], settings: Options = Options {}) -> Selector fails BadChoice {
+  claim if succeeds {
+    identical(result.rules.options, settings) and result.evidence is none
+  }
+
   var ids = Set<Text>()
   for choice in choices {
     if ids.has(choice.id) { fail :repeated_id(choice.id) }
@@ -96,6 +101,16 @@ pub fn Selector.window(self) -> Duration { @rules.window }
 
 // Returns each choice's dot at a time, in the order of the choices.
 pub fn Selector.dots(self, time: Duration) -> List<Dot> {
+  claim result.size == @choices.size
+  claim every at, dot in result { dot.id == @choices[at].id and 0.0 <= dot.confidence <= 1.0 }
+
+  // Confidence is the share of the hold that a choice has gained.
+  claim every at, dot in result {
+    if not @is_stale(time) {
+      dot.confidence == @held(at).float_seconds() / @hold().float_seconds()
+    }
+  }
+
   List.filled_by(@choices.size, at => {
     choice = @choices[at]
     offset = @rules.motions[at].offset_at(time).times(choice.radius)
@@ -119,6 +134,10 @@ fn Selector.is_stale(self, time: Duration) -> Bool {
 
 spec fn Selector.samples(self) -> [Sample] {
   if @evidence is some(gathered) { gathered.samples } else { [] }
+}
+
+spec fn Selector.held(self, at: Int) -> Duration {
+  if @evidence is some(gathered) { gathered.held.get(at) else 0s } else { 0s }
 }
 
 // These three let proved.stet speak of a selector's private state.

@@ -75,6 +75,12 @@ pub fn Evidence.add(edit self, sample: Sample, rules: Rules) -> Size? {
     )
   }
 
+  // A choice is selected as soon as it has gained the whole hold, and no sooner.
+  claim if result is some(chosen) { @held[chosen] >= rules.options.hold }
+  claim if result is none and (old @held).all(held => held < rules.options.hold) {
+    @held.all(held => held < rules.options.hold)
+  }
+
   claim if result is not none { sample.time - @ready_at >= rules.options.hold }
   claim if result is not none {
     trace.moved_from(@samples, sample.time - rules.recent_span, sample.position)

@@ -1,0 +1,52 @@
+// Each option does what README.md says, at values other than its default.
+
+import ../pursuit { Options, Point, Selector }
+import ./visitor { Input, feed, follow, menu, selected_ids, selections }
+
+test "the defaults are those in README.md" {
+  expect Options {}
+    == Options { slowest: 180, fastest: 300, max_lag: 250ms, min_score: 0.85, hold: 700ms }
+}
+
+// At 25 Hz, every sample after the first window is judged, so these times are exact.
+test "a selection comes one hold after the window" {
+  hold = each(40ms, 200ms, 1s, 5s)
+  selector = menu(4, Options { hold })
+  fired = selections(selector, follow(selector, 2, 0s, 1.7s + hold, rate: 25))
+  expect fired.map(selection => (selection.id, selection.time)) == [("2", 1.6s + hold)]
+}
+
+test "confidence is the share of the hold that has passed" {
+  hold = each(160ms, 800ms, 4s)
+  quarters = each(0..4)
+  var selector = menu(4, Options { hold })
+  now = 1.6s + hold * quarters / 4
+  expect feed(edit selector, follow(selector, 2, 0s, now + 40ms, rate: 25)).is_empty()
+  expect selector.dots(now)[2].confidence.is_near(F64(quarters) / 4.0, 1e-9)
+}
+
+// Follows the first dot along an ellipse, whose correlation with the circle is
+// (1 + height) / sqrt(2 + 2 * height^2).
+fn flattened(selector: Selector, height: F64) -> List<Input> {
+  follow(selector, 0, 0s, 3.5s).map(input => {
+    Input { ..input, position: Point { ..input.position, y: input.position.y * height } }
+  })
+}
+
+test "min_score says how closely a dot has to be followed" {
+  // These correlations are 0.95 and 0.99.
+  (height, low, high) = each((0.5, 0.9, 0.97), (0.75, 0.97, 0.999))
+  lenient = menu(4, Options { min_score: low })
+  strict = menu(4, Options { min_score: high })
+  expect selected_ids(lenient, flattened(lenient, height)) == ["0"]
+  expect selected_ids(strict, flattened(strict, height)).is_empty()
+}
+
+// The dot turns by 45 degrees in the 250 ms that aren't allowed for, so its score is 0.71.
+test "a lower min_score or a longer max_lag accepts a follower who is too late for the defaults" {
+  inputs = follow(menu(2), 0, 0s, 3s, 500ms)
+  expect selected_ids(menu(2), inputs).is_empty()
+  expect selected_ids(menu(2, Options { min_score: 0.73 }), inputs).is_empty()
+  expect selected_ids(menu(2, Options { min_score: 0.69 }), inputs) == ["0"]
+  expect selected_ids(menu(2, Options { max_lag: 400ms }), inputs) == ["0"]
+}
