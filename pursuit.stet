@@ -106,7 +106,9 @@ pub fn Selector.dots(self, time: Duration) -> List<Dot> {
 
   // Confidence is the share of the hold that a choice has gained.
   claim every at, dot in result {
-    if not @is_stale(time) {
+    if @has_paused(time) {
+      dot.confidence == 0.0
+    } else {
       dot.confidence == @held(at).float_seconds() / @hold().float_seconds()
     }
   }
@@ -130,6 +132,15 @@ fn Selector.confidence(self, at: Size, time: Duration) -> F64 {
 
 fn Selector.is_stale(self, time: Duration) -> Bool {
   @latest_time is some(latest) and time - latest > max_gap
+}
+
+// The limit is written out here, so that a slip in max_gap can't change the rule too.
+spec fn Selector.has_paused(self, time: Duration) -> Bool {
+  @latest_time is some(latest) and time - latest > 500ms
+}
+
+spec fn Selector.ready_at(self) -> Duration? {
+  if @evidence is some(gathered) { gathered.ready_at } else { none }
 }
 
 spec fn Selector.samples(self) -> [Sample] {
@@ -163,14 +174,28 @@ internal spec fn Selector.hold(self) -> Duration { @rules.options.hold }
 pub fn Selector.observe(edit self, time: Duration, position: Point) -> Text? fails BadSample {
   claim fails == (not position.is_finite() or (old @latest_time is some(before) and time < before))
   claim if fails { identical(self, old self) }
+  claim if old @latest_time == time { identical(self, old self) }
+  claim if succeeds { @latest_time == time }
   claim identical(@choices, old @choices) and identical(@rules, old @rules)
+
+  // A long pause starts the evidence again, and nothing else does but a selection.
+  claim if succeeds and (old self).has_paused(time) {
+    result is none
+      and @ready_at() == time + @rules.window
+      and identical(@samples(), [Sample { time, position }])
+      and every at in 0..@choices.size { @held(at) == 0s }
+  }
+
+  claim if succeeds and result is none and not (old self).has_paused(time) {
+    if (old self).ready_at() is some(ready_at) { @ready_at() == ready_at }
+  }
 
   // A selection is the choice that the evidence picked, and it leaves no evidence behind.
   claim if succeeds and result is some(id) {
     any at in 0..@choices.size { @choices[at].id == id and Evidence.add returned some(at) }
   }
 
-  claim if succeeds and result is not none { @evidence is none and @latest_time == time }
+  claim if succeeds and result is not none { @evidence is none }
 
   // It takes input that has just been moving.
   claim if succeeds and result is not none {
@@ -196,6 +221,8 @@ pub fn Selector.observe(edit self, time: Duration, position: Point) -> Text? fai
 
 // Forgets all input, as for a new visitor or a clock that has been set back.
 pub fn Selector.reset(edit self) {
+  claim identical(self, Selector { choices: old @choices, rules: old @rules })
+
   @latest_time = none
   @evidence = none
 }

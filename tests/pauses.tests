@@ -1,0 +1,25 @@
+// What happens when the samples stop for a while.
+
+import ./visitor { feed, follow, menu, selections }
+
+test "a pause of up to 500 ms keeps the evidence" {
+  var selector = menu(4)
+  expect feed(edit selector, follow(selector, 3, 0s, 2040ms, rate: 25)).is_empty()
+  before = selector.dots(2s)[3].confidence
+  resumed = 2s + each(340ms, 499ms, 500ms)
+  expect before > 0.5 and selector.dots(resumed)[3].confidence == before
+
+  fired = selections(selector, follow(selector, 3, resumed, resumed + 1s))
+  expect fired.map(selection => selection.id) == ["3"]
+}
+
+test "after any longer pause, a selector acts like a new one" {
+  var selector = menu(4)
+  expect feed(edit selector, follow(selector, 3, 0s, 2040ms, rate: 25)).is_empty()
+  resumed = 2s + each(500ms + 1us, 1s, 24h)
+  expect selector.dots(resumed).all(dot => dot.confidence == 0.0)
+
+  rest = follow(selector, 3, resumed, resumed + 3s)
+  fired = selections(selector, rest)
+  expect fired.size == 1 and fired == selections(menu(4), rest)
+}
