@@ -190,6 +190,14 @@ pub fn Selector.observe(edit self, time: Duration, position: Point) -> Text? fai
     if (old self).ready_at() is some(ready_at) { @ready_at() == ready_at }
   }
 
+  // However long it has been since the last sample, as in a blink, no choice gains over 100 ms.
+  claim every at in 0..@choices.size { @held(at) <= (old self).held(at) + 100ms }
+  claim if succeeds and result is some(id) {
+    any at in 0..@choices.size {
+      @choices[at].id == id and (old self).held(at) + 100ms >= @hold()
+    }
+  }
+
   // A selection is the choice that the evidence picked, and it leaves no evidence behind.
   claim if succeeds and result is some(id) {
     any at in 0..@choices.size { @choices[at].id == id and Evidence.add returned some(at) }

@@ -37,6 +37,19 @@ pub fn Rules.scores(self, shape: [Sample]) -> List<F64> {
   @motions.map(each_motion => matching.score(points, each_motion, @options.max_lag))
 }
 
+spec fn Rules.is_leading(self, samples: [Sample], at: Int) -> Bool {
+  decision.is_clear_leader(@scores(trace.normalize(samples)), at, @options.min_score)
+}
+
+spec fn Rules.keeps_following(self, samples: [Sample], at: Int) -> Bool {
+  shape = trace.normalize(samples)
+  samples.last() is some(newest)
+    and @motions.get(at) is some(followed)
+    and shape.last()?.time == newest.time
+    and trace.moved_from(samples, newest.time - @recent_span, newest.position)
+    and matching.keeps_pace(shape, newest.time - @recent_span, followed)
+}
+
 // What one unbroken run of input has shown.
 pub type Evidence {
   pub readonly samples: List<Sample>,
@@ -67,12 +80,21 @@ pub fn Evidence.add(edit self, sample: Sample, rules: Rules) -> Size? {
     identical(kept, sample) or any before in old @samples { identical(kept, before) }
   }
 
-  claim if result is some(chosen) {
-    decision.is_clear_leader(
-      rules.scores(trace.normalize(@samples)),
-      chosen,
-      rules.options.min_score,
-    )
+  claim if result is some(chosen) { rules.is_leading(@samples, chosen) }
+
+  // Only the clear leader gains. It gains the time since the last judgment, up to 100 ms, and the
+  // others lose twice that.
+  spec is_judged = sample.time - old @judged_to >= 40ms
+  spec counted = min(sample.time - old @judged_to, 100ms)
+
+  claim if not is_judged { @held == old @held and result is none }
+  claim @judged_to == if is_judged { sample.time } else { old @judged_to }
+  claim every at, held in old @held {
+    if is_judged and rules.is_leading(@samples, at) {
+      @held[at] == if rules.keeps_following(@samples, at) { held + counted } else { held }
+    } else if is_judged {
+      @held[at] == max(held - counted * 2, 0s)
+    }
   }
 
   // A choice is selected as soon as it has gained the whole hold, and no sooner.

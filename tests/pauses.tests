@@ -1,6 +1,7 @@
 // What happens when the samples stop for a while.
 
-import ./visitor { feed, follow, menu, selections }
+import ../pursuit { Options }
+import ./visitor { Selection, feed, follow, menu, selections }
 
 test "a pause of up to 500 ms keeps the evidence" {
   var selector = menu(4)
@@ -22,4 +23,20 @@ test "after any longer pause, a selector acts like a new one" {
   rest = follow(selector, 3, resumed, resumed + 3s)
   fired = selections(selector, rest)
   expect fired.size == 1 and fired == selections(menu(4), rest)
+}
+
+test "a blink counts as 100 ms of following, however long it is" {
+  var selector = menu(4, Options { hold: 1s })
+  expect feed(edit selector, follow(selector, 3, 0s, 1840ms, rate: 25)).is_empty()
+  expect selector.dots(1.8s)[3].confidence.is_near(0.2, 1e-9)
+
+  resumed = 1.8s + each(120ms, 250ms, 350ms)
+  expect feed(edit selector, follow(selector, 3, resumed, resumed + 40ms, rate: 25)).is_empty()
+  expect selector.dots(resumed)[3].confidence.is_near(0.3, 1e-9)
+}
+
+test "a blink can't finish a selection that had more than 100 ms to go" {
+  selector = menu(4)
+  inputs = follow(selector, 3, 0s, 2040ms, rate: 25) + follow(selector, 3, 2320ms, 3s, rate: 25)
+  expect selections(selector, inputs) == [Selection { time: 2520ms, id: "3" }]
 }
