@@ -73,6 +73,10 @@ pub fn Selector.new(choices: [Choice], settings: Options = Options {}) -> Select
     identical(result.rules.options, settings) and result.evidence is none
   }
 
+  claim if succeeds {
+    motion.are_all_unlike(result.motions(), result.window(), settings)
+  }
+
   var ids = Set<Text>()
   for choice in choices {
     if ids.has(choice.id) { fail :repeated_id(choice.id) }

@@ -20,6 +20,10 @@ pub data Rules { motions: List<Motion>, window: Duration, recent_span: Duration,
   where window > 0s
 
 pub fn Rules.new(count: Size, options: Options) -> Rules {
+  claim motion.are_all_unlike(result.motions, result.window, options) by {
+    motion.all_are_unlike(count, options, result.window)
+  }
+
   Rules {
     motions: motion.assign(count, options),
     window: motion.window(count, options),

@@ -1,11 +1,13 @@
 // Gives each choice a motion, and works out how long it takes to tell those motions apart.
 
+part proofs/motion
+
 import ./options { Options }
 import ./point { Point }
 
 // Lag looks like a turn of the orbit. Two dots on opposite sides of one orbit are only safe while
 // that turn stays well short of the 180 degrees between them.
-const max_lag_degrees_for_pairs = 120.0
+const max_lag_degrees_for_pairs = 120
 
 // Over less of a turn than this, an arc is too much like a straight line.
 const min_arc_degrees = 288.0
@@ -41,6 +43,8 @@ pub fn Motion.offset_at(self, time: Duration) -> Point {
 // Returns a motion for each of `count` choices. The list takes every speed in turn, in alternating
 // directions, then every speed in its other direction, and then does both again half a turn on.
 pub fn assign(count: Size, options: Options) -> List<Motion> {
+  claim result.size == count
+
   speeds = speed_count(count, options)
   places = speeds * motions_per_speed(options)
   List.filled_by(count, at => {
@@ -73,8 +77,7 @@ fn time_to_cover(degrees: F64, degrees_per_second: F64) -> Duration {
 }
 
 fn motions_per_speed(options: Options) -> Int {
-  lag_degrees = F64(options.fastest) * options.max_lag.float_seconds()
-  if lag_degrees <= max_lag_degrees_for_pairs { 4 } else { 2 }
+  if options.max_lag * options.fastest <= 1s * max_lag_degrees_for_pairs { 4 } else { 2 }
 }
 
 fn speed_count(count: Size, options: Options) -> Int {
@@ -83,4 +86,22 @@ fn speed_count(count: Size, options: Options) -> Int {
 
 fn speed_step(count: Size, options: Options) -> F64 {
   F64(options.fastest - options.slowest) / F64(speed_count(count, options) - 1)
+}
+
+// Says that two dots go opposite ways, or drift well apart within a window, or stay on opposite
+// sides of their orbits with too little lag to bridge that. The limits are written out here, so
+// that a slip in a constant can't change the rule too.
+pub spec fn are_unlike(a: Motion, b: Motion, span: Duration, options: Options) -> Bool {
+  a.direction != b.direction
+    or (a.degrees_per_second - b.degrees_per_second).abs() * span.float_seconds() >= 161.0
+    or (identical(a.degrees_per_second, b.degrees_per_second)
+      and ((a.start_degrees - b.start_degrees).abs() - 180.0).abs() <= 1e-9
+      and options.max_lag * options.fastest <= 120s)
+}
+
+// With far more than a million choices, rounding eats into the gaps between the speeds.
+pub spec fn are_all_unlike(motions: [Motion], span: Duration, options: Options) -> Bool {
+  motions.size > 1_000_000 or every b in 0..motions.size {
+    every a in 0..b { are_unlike(motions[a], motions[b], span, options) }
+  }
 }

@@ -70,3 +70,11 @@ test "no dot's path is like another's, even if one of them lags" {
     }
   }
 }
+
+test "two dots share a speed and a direction only while the lag is at most 120 degrees" {
+  (fastest, limit) = each((300, 400ms), (200, 600ms), (720, 166_666us))
+  max_lag = limit + each(0us, 1us)
+  motions = assign(8, Options { fastest, max_lag })
+  kinds = Set.of(motions.map(motion => (motion.degrees_per_second.bits(), motion.direction)))
+  expect kinds.size == if max_lag == limit { 4 } else { 8 }
+}
