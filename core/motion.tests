@@ -78,3 +78,58 @@ test "two dots share a speed and a direction only while the lag is at most 120 d
   kinds = Set.of(motions.map(motion => (motion.degrees_per_second.bits(), motion.direction)))
   expect kinds.size == if max_lag == limit { 4 } else { 8 }
 }
+
+// The mean of a steady rotation over a span, which is 1 if it doesn't turn at all.
+fn mean_of_turn(degrees: F64) -> F64 {
+  half = degrees.to_radians() / 2.0
+  if half == 0.0 { 1.0 } else { half.sin() / half }
+}
+
+// Returns the highest correlation that two dots' paths can have over a span, whenever it starts and
+// whichever of them lags. It's a formula, since samples would alias over a long window.
+fn worst_correlation(a: Motion, b: Motion, span: Duration, max_lag: Duration) -> F64 {
+  (turn_a, turn_b) = (a.degrees_in(span), b.degrees_in(span))
+  if turn_a == turn_b {
+    apart = 180.0 - ((a.start_degrees - b.start_degrees).abs() - 180.0).abs()
+    return max(apart - a.degrees_in(max_lag).abs(), 0.0).to_radians().cos()
+  }
+
+  (mean_a, mean_b) = (mean_of_turn(turn_a), mean_of_turn(turn_b))
+  covariance = mean_of_turn(turn_a - turn_b) - mean_a * mean_b
+  covariance.abs() / ((1.0 - mean_a * mean_a) * (1.0 - mean_b * mean_b)).sqrt()
+}
+
+test "the formula for the worst correlation agrees with sampling the paths" {
+  motions = assign(8, Options {})
+  other = motions[each(1..8)]
+  var worst = -1.0
+  for step in 0..120 {
+    start = 25ms * step
+    for lag in [-250ms, 0s, 250ms] {
+      worst = max(worst, correlation(path(motions[0], start - lag, 1.6s), path(other, start, 1.6s)))
+    }
+  }
+
+  expect worst.is_near(worst_correlation(motions[0], other, 1.6s, 250ms), 0.01)
+}
+
+// The lag is drawn as an angle, so that it's often near the point where pairs become unsafe.
+test "no two paths are alike, whatever the count and the options" (
+  count: Count,
+  drawn: Options,
+  lag_degrees: u8,
+) {
+  options = each(drawn, Options { ..drawn, max_lag: 1s * Int(lag_degrees) / drawn.fastest })
+  motions = assign(count, options)
+  span = window(count, options)
+  for at, motion in motions {
+    for other in motions[..at] {
+      expect worst_correlation(motion, other, span, options.max_lag) < 0.8
+    }
+  }
+}
+
+test "a window shows most of a turn of the slowest dot" (count: Count, options: Options) {
+  expect F64(options.slowest) * window(count, options).float_seconds() >= 287.99
+  expect window(count, options) >= 1.6s
+}

@@ -1,5 +1,8 @@
+import random
 import ../pursuit { Options, Point }
-import ./visitor { feed, follow, menu, record, selected_ids, selections, with_noise }
+import ./visitor {
+  Count, any_options, feed, follow, menu, record, selected_ids, selections, with_noise,
+}
 
 test "every choice can be selected, at any lag that's allowed" {
   selector = menu(each(1, 2, 3, 5, 8, 12))
@@ -152,4 +155,19 @@ test "where a person looked before doesn't lead to a wrong choice" (x: i8, y: i8
 
   ids = selected_ids(selector, with_noise(inputs, 0.3, seed))
   expect not ids.is_empty() and ids.all(id => id == "{at}")
+}
+
+test "a follower gets their choice on time, whatever the options" (count: Count, seed: u32) {
+  var rng = random.new(seed)
+  options = any_options(edit rng)
+  selector = menu(count, options)
+  at = rng.below(count)
+  start = 1ms * rng.below(60_000)
+  due = start + selector.window() + options.hold
+  lag = options.max_lag * rng.between(0, 4) / 4
+  inputs = follow(selector, at, start, due + 500ms, lag, rate: rng.between(10, 60))
+  [only] = selections(selector, inputs) else panic("expected one selection")
+
+  // It can be late by the 100 ms between samples, and the 40 ms before the first judgment.
+  expect only.id == "{at}" and due <= only.time <= due + 140ms
 }

@@ -70,3 +70,18 @@ pub fn selections(take selector: Selector, inputs: [Input]) -> List<Selection> {
 pub fn selected_ids(selector: Selector, inputs: [Input]) -> List<Text> {
   selections(selector, inputs).map(selection => selection.id)
 }
+
+pub type Count = Int where 2 <= it <= 12
+
+// Draws options from the ranges that suit a person. Slower dots or closer speeds only lengthen the
+// window, and with it the test.
+pub fn any_options(edit rng: random.Rng) -> Options {
+  slowest = rng.between(60, 600)
+  Options {
+    slowest,
+    fastest: rng.between(slowest + 100, 720),
+    max_lag: 1ms * rng.below(800),
+    min_score: 0.7 + 0.25 * rng.float(),
+    hold: 1ms * rng.between(50, 1500),
+  }
+}
