@@ -1,13 +1,9 @@
 // The rules in SPEC.md, tried from outside the package.
 
 import ../pursuit { Point }
-import ./visitor { Input, feed, follow, menu, record, selected_ids, selections, with_noise }
+import ./visitor { feed, follow, menu, moved, record, selected_ids, selections, with_noise }
 
 type Eighth = Int where 0 <= it < 8
-
-fn moved(inputs: [Input], scale: F64, shift: Point) -> List<Input> {
-  inputs.map(input => Input { ..input, position: input.position.times(scale).plus(shift) })
-}
 
 test "shifting and scaling change neither the choice nor its time" (
   at: Eighth,

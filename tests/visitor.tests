@@ -51,6 +51,10 @@ pub fn with_noise(inputs: [Input], deviation: F64, seed: Int) -> List<Input> {
   })
 }
 
+pub fn moved(inputs: [Input], scale: F64, shift: Point) -> List<Input> {
+  inputs.map(input => Input { ..input, position: input.position.times(scale).plus(shift) })
+}
+
 pub fn feed(edit selector: Selector, inputs: [Input]) -> List<Selection> {
   var selections = List<Selection>()
   for input in inputs {

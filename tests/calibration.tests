@@ -1,0 +1,117 @@
+// Shifting and scaling change nothing that a person can see, whatever they do.
+
+import random
+import ../pursuit { Options, Point, Selector }
+import ./visitor {
+  Count, Input, any_options, follow, menu, moved, record, selected_ids, with_noise,
+}
+
+// To stare is to keep still through a noisy tracker, and to freeze is to repeat one reading.
+type Act = follow(u8) | glance(u8) | between(u8, u8) | stare | freeze | drift | blink | leave
+type Acts = List<Act> where it.size <= 6
+
+// Returns the input of a person who does one thing after another.
+fn visit(selector: Selector, options: Options, acts: [Act], seed: Int) -> List<Input> {
+  var rng = random.new(seed), inputs = List<Input>(), now = 0s, spot = Point { x: 2.0, y: 1.0 }
+  count = selector.choices.size
+  lag = options.max_lag / 2
+  for act in acts {
+    end = now + match act {
+      :glance(_) => selector.window() + options.hold / 2
+      :blink => 200ms
+      else => selector.window() + options.hold + 500ms
+    }
+
+    path = match act {
+      :follow(at) | :glance(at) => follow(selector, Int(at) % count, now, end, lag, rate: 30)
+      :between(a, b) => record(now, end, time => {
+        dots = selector.dots(time - lag)
+        dots[Int(a) % count].position.plus(dots[Int(b) % count].position).times(0.5)
+      }, rate: 30)
+      :stare | :freeze => record(now, end, _ => spot, rate: 30)
+      :drift => record(now, end, _ => {
+        spot = spot.plus(Point { x: rng.normal(), y: rng.normal() }.times(0.2))
+        spot
+      }, rate: 30)
+      :blink | :leave => List<Input>()
+    }
+
+    inputs.append(with_noise(path, if act is :freeze { 0.0 } else { 0.15 }, rng.below(1000)))
+    if inputs.last() is some(last) { spot = last.position }
+    now = end
+  }
+
+  inputs
+}
+
+// Returns what each sample selected, and every confidence after it.
+fn shown(take selector: Selector, inputs: [Input]) -> List<(Text?, List<F64>)> {
+  inputs.map(input => {
+    selected = selector.observe(input.time, input.position)
+    (selected, selector.dots(input.time).map(dot => dot.confidence))
+  })
+}
+
+test "input that selects nothing, or several choices, does the same when shifted and scaled" {
+  options = each(
+    Options {},
+    Options { slowest: 90, fastest: 180, max_lag: 700ms },
+    Options { min_score: 0.95, hold: 1.5s },
+  )
+
+  scripts: List<(List<Act>, List<Text>)> = [
+    ([:stare, :freeze, :drift, :between(0, 1), :leave, :glance(2)], []),
+    (
+      [:follow(3), :leave, :follow(0), :blink, :follow(0), :leave, :follow(1)],
+      ["3", "0", "0", "1"],
+    ),
+  ]
+
+  (acts, ids) = each(scripts)
+  selector = menu(4, options)
+  inputs = visit(selector, options, acts, 1)
+  expect selected_ids(selector, inputs) == ids
+
+  expected = shown(selector, inputs)
+  for (scale, shift) in [(1.0, -5e6), (3e-9, 0.0), (0.003, 0.5), (77.7, 960.0), (1e200, 1e203)] {
+    expect shown(selector, moved(inputs, scale, Point { x: shift, y: -shift })) == expected
+  }
+}
+
+test "any visit does, whatever the options" (
+  count: Count,
+  acts: Acts,
+  seed: u32,
+  shift_x: i16,
+  shift_y: i16,
+  power: i8,
+) {
+  var rng = random.new(seed)
+  options = any_options(edit rng)
+  selector = menu(count, options)
+  inputs = visit(selector, options, acts, seed)
+
+  // The shift is in the new units, so that it can't round the motion away.
+  scale = 1.7.powi(power)
+  shift = Point { x: F64(shift_x), y: F64(shift_y) }.times(scale)
+  expect shown(selector, moved(inputs, scale, shift)) == shown(selector, inputs)
+}
+
+// Whole pixels give many equal readings and distances. Nothing is rounded in moving them by whole
+// pixels or doubling them, so even those ties have to come out the same.
+test "so does a visit that's tracked in coarse pixels" (
+  acts: Acts,
+  seed: u32,
+  shift: i32,
+  power: i8,
+) {
+  selector = menu(4)
+  inputs = visit(selector, Options {}, acts, seed).map(input => {
+    fine = input.position.times(3.0)
+    Input { ..input, position: Point { x: fine.x.round(), y: fine.y.round() } }
+  })
+
+  scale = 2.0.powi(power)
+  offset = Point { x: F64(shift), y: 7.0 }.times(scale)
+  expect shown(selector, moved(inputs, scale, offset)) == shown(selector, inputs)
+}
