@@ -5,9 +5,9 @@ import ../pursuit { Choice, Point, Selector }
 
 const trials = 200
 
-fn menu(count: Size) -> Selector {
+fn menu(count: Size, spacing: F64 = 0.0) -> Selector {
   Selector.new(List.filled_by(count, at => {
-    Choice { id: "{at}", center: Point { x: 0.0, y: 0.0 }, radius: 1.0 }
+    Choice { id: "{at}", center: Point { x: spacing * F64(at), y: 0.0 }, radius: 1.0 }
   }))
 }
 
@@ -42,6 +42,35 @@ fn report_following(count: Size, noise: F64) {
   )
 }
 
+// Follows one of 8 dots, and changes to another while the first one's confidence is growing.
+fn report_changing(spacing: F64) {
+  var rng = random.new(1), second = 0, first = 0, latest = 0s
+  for round in 0..trials * 5 {
+    var selector = menu(8, spacing)
+    at = round % 8
+    next = (at + 1 + rng.below(7)) % 8
+    start = 1ms * rng.below(60_000)
+    change = selector.window() + 1ms * rng.below(700)
+    for step in 0..600 {
+      elapsed = 1s * step / 60
+      dot = selector.dots(start + elapsed - 100ms)[if elapsed < change { at } else { next }]
+      position = dot.position.plus(jitter(edit rng, 0.2))
+      id = selector.observe(start + elapsed, position) else continue
+      if id == "{next}" { second += 1 }
+      if id == "{at}" {
+        first += 1
+        latest = max(latest, elapsed - change)
+      }
+
+      break
+    }
+  }
+
+  Console.print(
+    "changing dots, {spacing} apart: {second} got the second, and {first} the first, up to {latest.ms()} ms later"
+  )
+}
+
 // Feeds an hour of input that follows no dot.
 fn report_idle(name: Str, count: Size, rate: Int, next_position: fn() -> Point) {
   var selector = menu(count), fired = 0
@@ -60,6 +89,8 @@ fn main() {
   for count in [4, 8, 12, 24] {
     for noise in [0.2, 0.5, 0.8] { report_following(count, noise) }
   }
+
+  for spacing in [5.0, 4.0, 3.0, 2.0, 0.0] { report_changing(spacing) }
 
   var rng = random.new(1)
   report_idle("jitter", 8, 10, () => jitter(edit rng, 1.0))

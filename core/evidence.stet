@@ -12,6 +12,9 @@ const judging_period = 40ms
 // The most that one judgment counts for, so that the time in a blink isn't taken as following.
 const max_credit = 100ms
 
+// Stray readings that go on for longer than this are a look elsewhere, and not a glitch.
+const max_glitch = 100ms
+
 // Fewer smoothed points than this can lie on an orbit by chance.
 const min_points = 12
 
@@ -43,6 +46,10 @@ pub fn Rules.scores(self, shape: [Sample]) -> List<F64> {
 
 spec fn Rules.is_leading(self, samples: [Sample], at: Int) -> Bool {
   decision.is_clear_leader(@scores(trace.normalize(samples)), at, @options.min_score)
+}
+
+spec fn looks_elsewhere(samples: [Sample], now: Duration) -> Bool {
+  trace.normalize(samples).last() is some(kept) and now - kept.time > 100ms
 }
 
 spec fn Rules.keeps_following(self, samples: [Sample], at: Int) -> Bool {
@@ -87,14 +94,14 @@ pub fn Evidence.add(edit self, sample: Sample, rules: Rules) -> Size? {
   claim if result is some(chosen) { rules.is_leading(@samples, chosen) }
 
   // Only the clear leader gains. It gains the time since the last judgment, up to 100 ms, and the
-  // others lose twice that.
+  // others lose twice that. So does the leader, once the person is looking elsewhere.
   spec is_judged = sample.time - old @judged_to >= 40ms
   spec counted = min(sample.time - old @judged_to, 100ms)
 
   claim if not is_judged { @held == old @held and result is none }
   claim @judged_to == if is_judged { sample.time } else { old @judged_to }
   claim every at, held in old @held {
-    if is_judged and rules.is_leading(@samples, at) {
+    if is_judged and rules.is_leading(@samples, at) and not looks_elsewhere(@samples, sample.time) {
       @held[at] == if rules.keeps_following(@samples, at) { held + counted } else { held }
     } else if is_judged {
       @held[at] == max(held - counted * 2, 0s)
@@ -122,9 +129,12 @@ pub fn Evidence.add(edit self, sample: Sample, rules: Rules) -> Size? {
   leader = decision.clear_leader(rules.scores(shape), rules.options.min_score)
   credit = min(elapsed, max_credit)
 
+  // Strays are left out of the match, so a choice can go on leading after the person has left it.
+  has_left = shape.last() is some(kept) and sample.time - kept.time > max_glitch
+
   // Confidence fades and isn't dropped, so that a moment of noise only delays a selection.
   for at, edit held in @held {
-    if at != leader { held = max(held - credit * 2, 0s) }
+    if at != leader or has_left { held = max(held - credit * 2, 0s) }
   }
 
   // The leader only gains while the input is moving with its dot. If the newest sample was

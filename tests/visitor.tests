@@ -7,9 +7,9 @@ pub data Input { time: Duration, position: Point }
 pub data Selection { time: Duration, id: Text }
 
 // Returns a row of choices with the ids "0", "1" and so on, whose orbits have a radius of 1.
-pub fn menu(count: Size, options: Options = Options {}) -> Selector {
+pub fn menu(count: Size, options: Options = Options {}, spacing: F64 = 5.0) -> Selector {
   choices = List.filled_by(count, at => {
-    Choice { id: "{at}", center: Point { x: 5.0 * F64(at), y: 0.0 }, radius: 1.0 }
+    Choice { id: "{at}", center: Point { x: spacing * F64(at), y: 0.0 }, radius: 1.0 }
   })
 
   Selector.new(choices, options) catch e { panic("{e}") }

@@ -1,0 +1,76 @@
+// A person changes from one dot to another before the first is selected.
+
+import random
+import ../pursuit { Options, Point }
+import ./visitor { Count, feed, follow, menu, record, selected_ids, with_noise }
+
+const hand = Options { slowest: 90, fastest: 180, max_lag: 700ms }
+
+test "a person who changes dots gets the second, and its confidence starts from nothing" {
+  var selector = menu(8)
+  (first, second) = (each(0..8), each(0..8))
+  if first == second { return }
+  expect feed(edit selector, follow(selector, first, 0s, 2.2s, rate: 25)).is_empty()
+  expect selector.dots(2.2s)[first].confidence > 0.75
+
+  var levels = List<F64>()
+  for input in follow(selector, second, 2.2s, 4.6s, rate: 25) {
+    if selector.observe(input.time, input.position) is some(id) {
+      expect id == "{second}" and levels[0] == 0.0 and levels.count(level => level > 0.0) >= 17
+      return
+    }
+
+    levels.push(selector.dots(input.time)[second].confidence)
+  }
+
+  panic("nothing was selected")
+}
+
+// In these, the first dot went on leading, since the input at the second was dropped as strays. It
+// kept its confidence, and was selected about a second after the person had left it.
+test "a dot that was nearly selected doesn't fire once the person has left it" {
+  (selector, first, second, start, change) =
+    each((menu(4), 2, 1, 2800ms, 5080ms), (menu(8, hand), 6, 7, 2200ms, 8240ms))
+
+  inputs = follow(selector, first, start, change, rate: 25)
+    + follow(selector, second, change, change + selector.window() + 800ms, rate: 25)
+
+  expect selected_ids(selector, inputs) == ["{second}"]
+}
+
+test "after 100 ms of looking elsewhere, confidence fades twice as fast as it grew" {
+  var selector = menu(4, Options { hold: 1s })
+  expect feed(edit selector, follow(selector, 0, 0s, 2040ms, rate: 25)).is_empty()
+  levels = record(2040ms, 2360ms, _ => Point { x: -20.0, y: 9.0 }, rate: 25).map(input => {
+    _ = selector.observe(input.time, input.position)
+    (selector.dots(input.time)[0].confidence * 100.0).round()
+  })
+
+  expect levels == [40.0, 40.0, 32.0, 24.0, 16.0, 8.0, 0.0, 0.0]
+}
+
+test "a change at any moment gets the second dot alone" (count: Count, seed: u32) {
+  var rng = random.new(seed)
+  selector = menu(count, each(Options {}, hand))
+  [first, second] = rng.sample(List.filled_by(count, at => at), 2) else panic("expected two")
+  start = 1ms * rng.below(60_000)
+  change = start + (selector.window() + 700ms) * rng.below(1000) / 1000
+  inputs = follow(selector, first, start, change, rate: 25)
+    + follow(selector, second, change, change + selector.window() + 1s, rate: 25)
+
+  expect selected_ids(selector, with_noise(inputs, 0.1, seed)) == ["{second}"]
+}
+
+// Where orbits are close, the second dot can pass for the first for a while. See NOTES.md.
+test "a change never selects a third dot, however close the orbits are" (count: Count, seed: u32) {
+  var rng = random.new(seed)
+  selector = menu(count, spacing: each(0.0, 1.0, 2.5))
+  [first, second] = rng.sample(List.filled_by(count, at => at), 2) else panic("expected two")
+  start = 1ms * rng.below(60_000)
+  change = start + (selector.window() + 700ms) * rng.below(1000) / 1000
+  inputs = follow(selector, first, start, change, rate: 25)
+    + follow(selector, second, change, change + selector.window() * 2 + 1s, rate: 25)
+
+  ids = selected_ids(selector, with_noise(inputs, 0.1, seed))
+  expect ids.last() == "{second}" and ids.all(id => id == "{first}" or id == "{second}")
+}
