@@ -23,6 +23,29 @@ pub fn selects_while_still(
   false
 }
 
+// Whatever came before, input that stops can only select something while the recent span still
+// reaches back to when it stopped. This keeps to the position of `stop`, and returns the time of
+// the last selection after it.
+pub fn last_selection_after_stopping(
+  edit selector: Selector,
+  stop: Sample,
+  times: [Duration],
+) -> Duration? {
+  claim if result is some(time) { time - selector.recent_span() <= stop.time }
+
+  _ = selector.observe(stop.time, stop.position) catch _ { return none }
+  var last: Duration? = none
+  for time in times {
+    invariant selector.is_still_since(stop.time, stop.position)
+    invariant if last is some(selected_at) { selected_at - selector.recent_span() <= stop.time }
+
+    selected = selector.observe(time, stop.position) catch _ { continue }
+    if selected is not none { last = time }
+  }
+
+  last
+}
+
 // Whatever follows a selection, the next one takes a whole new window and hold. If `first` selects
 // something, this returns the time of the next selection.
 pub fn next_selection(edit selector: Selector, first: Sample, rest: [Sample]) -> Duration? {

@@ -67,6 +67,9 @@ pub type Selector {
 } where rules.motions.size == choices.size
   claim if @evidence is some(gathered) { gathered.held.size == @choices.size }
   claim if @evidence is some(gathered) { gathered.held.all(held => held < @rules.options.hold) }
+  claim if @evidence is some(gathered) {
+    @latest_time is some(latest) and gathered.samples.all(kept => kept.time <= latest)
+  }
 
 pub fn Selector.new(choices: [Choice], settings: Options = Options {}) -> Selector fails BadChoice {
   claim if succeeds {
@@ -155,9 +158,14 @@ spec fn Selector.held(self, at: Int) -> Duration {
   if @evidence is some(gathered) { gathered.held.get(at) else 0s } else { 0s }
 }
 
-// These three let proved.stet speak of a selector's private state.
+// These let proved.stet speak of a selector's private state.
 internal spec fn Selector.has_only_seen(self, position: Point) -> Bool {
   every kept in @samples() { identical(kept.position, position) }
+}
+
+// Says that every sample after a time was at one position.
+internal spec fn Selector.is_still_since(self, time: Duration, position: Point) -> Bool {
+  every kept in @samples() { kept.time <= time or identical(kept.position, position) }
 }
 
 // Says that all of the selector's evidence is from after a time.
@@ -168,6 +176,8 @@ internal spec fn Selector.is_fresh_since(self, time: Duration) -> Bool {
 }
 
 internal spec fn Selector.hold(self) -> Duration { @rules.options.hold }
+
+internal spec fn Selector.recent_span(self) -> Duration { @rules.recent_span }
 
 // Takes one gaze or hand sample, and returns the id of the choice that it selects, if any.
 //
@@ -215,6 +225,9 @@ pub fn Selector.observe(edit self, time: Duration, position: Point) -> Text? fai
   }
 
   claim if (old self).has_only_seen(position) { @has_only_seen(position) }
+  claim every since: Duration {
+    if (old self).is_still_since(since, position) { @is_still_since(since, position) }
+  }
 
   if not position.is_finite() { fail :not_finite }
   if @latest_time is some(latest) {

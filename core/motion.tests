@@ -133,3 +133,8 @@ test "a window shows most of a turn of the slowest dot" (count: Count, options: 
   expect F64(options.slowest) * window(count, options).float_seconds() >= 287.99
   expect window(count, options) >= 1.6s
 }
+
+test "the recent span is 400 ms, or a fifth of a turn of the slowest dot if that's longer" {
+  spans = [360, 180, 90, 1].map(slowest => recent_span(Options { slowest, fastest: 720 }))
+  expect spans == [400ms, 400ms, 800ms, 72s]
+}
