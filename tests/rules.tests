@@ -1,7 +1,10 @@
 // The rules in SPEC.md, tried from outside the package.
 
+import random
 import ../pursuit { Point }
-import ./visitor { feed, follow, menu, moved, record, selected_ids, selections, with_noise }
+import ./visitor {
+  any_options, feed, follow, menu, moved, record, selected_ids, selections, with_noise,
+}
 
 type Eighth = Int where 0 <= it < 8
 
@@ -52,6 +55,24 @@ test "input halfway between two dots selects neither" {
       expect selections(selector, with_noise(inputs, 0.03, a)).is_empty()
     }
   }
+}
+
+// It can select a third dot, whose speed is halfway between theirs. See NOTES.md.
+test "halfway input selects neither dot, whatever the options" (seed: u32) {
+  var rng = random.new(seed)
+  options = any_options(edit rng)
+  count = rng.between(2, 24)
+  selector = menu(count, options)
+  [a, b] = rng.sample(List.filled_by(count, at => at), 2) else panic("expected two")
+  start = 1ms * rng.below(60_000)
+  lag = options.max_lag * rng.between(0, 4) / 4
+  inputs = record(start, start + selector.window() * 2 + options.hold, time => {
+    dots = selector.dots(time - lag)
+    dots[a].position.plus(dots[b].position).times(0.5)
+  }, rate: 25)
+
+  ids = selected_ids(selector, with_noise(inputs, 0.03, seed))
+  expect not ids.has("{a}") and not ids.has("{b}")
 }
 
 test "a choice fires again only after a whole new window and hold" {
