@@ -77,7 +77,18 @@ pub fn Selector.new(choices: [Choice], settings: Options = Options {}) -> Select
   }
 
   claim if succeeds {
+    identical(result.choices[..], choices) and result.motions().size == choices.size
+  }
+
+  claim if succeeds {
     motion.are_all_unlike(result.motions(), result.window(), settings)
+  }
+
+  // An id names just one choice.
+  claim if succeeds {
+    every b in 0..choices.size {
+      every a in 0..b { choices[a].id != choices[b].id }
+    }
   }
 
   var ids = Set<Text>()

@@ -23,6 +23,7 @@ pub data Rules { motions: List<Motion>, window: Duration, recent_span: Duration,
   where window > 0s
 
 pub fn Rules.new(count: Size, options: Options) -> Rules {
+  claim result.recent_span == motion.recent_span(options)
   claim motion.are_all_unlike(result.motions, result.window, options) by {
     motion.all_are_unlike(count, options, result.window)
   }
@@ -37,7 +38,10 @@ pub fn Rules.new(count: Size, options: Options) -> Rules {
 
 // Returns how well the normalized samples match each motion, or no scores if they're too few.
 pub fn Rules.scores(self, shape: [Sample]) -> List<F64> {
-  claim result.size == 0 or result.size == @motions.size
+  claim result.size == if trace.smooth(shape).size < 12 { 0 } else { @motions.size }
+  claim every at, score in result {
+    identical(score, matching.score(trace.smooth(shape), @motions[at], @options.max_lag))
+  }
 
   points = trace.smooth(shape)
   if points.size < min_points { return [] }

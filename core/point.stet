@@ -9,7 +9,11 @@ pub fn Point.times(self, factor: F64) -> Point { Point { x: @x * factor, y: @y *
 
 pub fn Point.length(self) -> F64 { @x.hypot(@y) }
 
-pub fn Point.is_finite(self) -> Bool { @x.is_finite() and @y.is_finite() }
+pub fn Point.is_finite(self) -> Bool {
+  claim result == (@x.abs() < F64.infinity() and @y.abs() < F64.infinity())
+
+  @x.is_finite() and @y.is_finite()
+}
 
 pub fn Point.divided_by(self, divisor: F64) -> Point { Point { x: @x / divisor, y: @y / divisor } }
 

@@ -1,11 +1,18 @@
 // Each option does what README.md says, at values other than its default.
 
-import ../pursuit { Options, Point, Selector }
+import ../pursuit { Hold, Lag, Options, Point, Score, Selector, Speed }
 import ./visitor { Input, feed, follow, menu, selected_ids, selections }
 
 test "the defaults are those in README.md" {
   expect Options {}
     == Options { slowest: 180, fastest: 300, max_lag: 250ms, min_score: 0.85, hold: 700ms }
+}
+
+test "each option has its range" {
+  expect [0, 1, 720, 721].map(n => Speed.of(n) is not none) == [false, true, true, false]
+  expect [0.0, 0.01, 1.0, 1.01].map(x => Score.of(x) is not none) == [false, true, true, false]
+  expect Lag.of(-1us) is none and Lag.of(0s) is not none
+  expect Hold.of(0s) is none and Hold.of(1us) is not none
 }
 
 // At 25 Hz, every sample after the first window is judged, so these times are exact.
