@@ -69,3 +69,25 @@ test "the score agrees with trying every lag" (seed: u32) {
   max_lag = 1ms * rng.below(1500)
   expect score(samples, motion, max_lag).is_near(plain_score(samples, motion, max_lag), 1e-3)
 }
+
+// Follows the dot, with the last half second on an orbit that's larger or smaller by a factor.
+fn resized_at_the_end(factor: F64) -> List<Sample> {
+  following(clockwise, 0s).map(sample => {
+    Sample {
+      ..sample,
+      position: sample.position.times(if sample.time >= 1.5s { factor } else { 1.0 }),
+    }
+  })
+}
+
+// The whole fit's gain is (3 + factor) / 4, so the limits are at factors of 0.43 and 1.8.
+test "input keeps pace while its newest part moves within half of how the whole does" {
+  factors = [0.0, 0.4, 0.46, 1.0, 1.7, 1.9]
+  expect factors.map(factor => keeps_pace(resized_at_the_end(factor), 1.5s, clockwise))
+    == [false, false, true, true, true, false]
+}
+
+test "input with nothing recent doesn't keep pace" {
+  expect not keeps_pace(following(clockwise, 0s), each(1950ms, 2s), clockwise)
+  expect not keeps_pace([], 0s, clockwise)
+}

@@ -31,3 +31,17 @@ test "normalizing drops a sample that's far from the rest" {
   shape = normalize(cross(0.0, 1.0) + [sample(1s, 50.0, 0.0)])
   expect shape.map(kept => kept.time) == [0s, 0s, 0s, 0s, 0s]
 }
+
+test "a stray is more than three typical distances from the middle" {
+  expect normalize(cross(0.0, 1.0) + [sample(1s, 3.0, 0.0)]).size == 6
+  expect normalize(cross(0.0, 1.0) + [sample(1s, 3.01, 0.0)]).size == 5
+}
+
+test "the middle is the median, so strays on one side don't move it" {
+  expect median([900.0, 1.0, 800.0, 3.0, 2.0]) == 3.0
+}
+
+test "a smoothing period is 80 ms" {
+  samples = [0ms, 79ms, 80ms, 159ms, 160ms].map(time => sample(time, 0.0, 0.0))
+  expect smooth(samples).map(kept => kept.time) == [39500us, 119500us, 160ms]
+}
