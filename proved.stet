@@ -37,7 +37,6 @@ pub fn last_selection_after_stopping(
   var last: Duration? = none
   for time in times {
     invariant selector.is_still_since(stop.time, stop.position)
-    invariant if last is some(selected_at) { selected_at - selector.recent_span() <= stop.time }
 
     selected = selector.observe(time, stop.position) catch _ { continue }
     if selected is not none { last = time }

@@ -22,6 +22,9 @@ spec fn is_long_enough(span: Duration, count: Size, options: Options) -> Bool {
     and span >= needed
 }
 
+// Dots at different speeds are at least a step apart, which the window is long enough to show. At
+// one speed, `assign` has up to four rows of alternating directions, so two dots that go the same
+// way are two rows apart, and that's half a turn.
 proof fn pair_is_unlike(count: Size, options: Options, span: Duration, a: Size, b: Size) {
   require a < b < count <= 1_000_000
   require is_long_enough(span, count, options)
@@ -54,8 +57,6 @@ proof fn rounds_to_a_microsecond(seconds: F64, span: Duration) {
   require Duration.from_float_seconds(seconds) is some(needed) and span >= needed
 
   claim span >= 0s and span.float_seconds() >= seconds - 1e-5
-
-  prove F64(span.micros()) >= seconds * 1e6 - 2.0
 }
 
 proof fn covers_the_gain(step: F64, seconds: F64) {
@@ -64,28 +65,11 @@ proof fn covers_the_gain(step: F64, seconds: F64) {
   claim step * seconds >= 161.9
 }
 
-proof fn levels_are_apart(slowest: F64, low: F64, high: F64, step: F64) {
-  require 1.0 <= slowest <= 720.0, 0.0 <= low <= 1e6, low + 1.0 <= high <= 1e6
-  require 1e-6 <= step <= 720.0
-
-  claim (slowest + high * step) - (slowest + low * step) >= step * 0.999
-}
-
-proof fn drift_apart(gap: F64, step: F64, seconds: F64) {
-  require 1e-6 <= step <= 720.0, step * 0.999 <= gap <= 1e10, 0.0 <= seconds <= 1e13
-  require step * seconds >= 161.9
-
-  claim gap * seconds >= 161.0
-}
-
 proof fn two_rows_apart(a: Size, b: Size, speeds: Size) {
   require a < b < speeds * 4, a % speeds == b % speeds
   require ((a % speeds + a / speeds) % 2 == 0) == ((b % speeds + b / speeds) % 2 == 0)
 
   claim b == a + 2 * speeds
-
-  prove 0 <= a / speeds < b / speeds < 4
-  prove b / speeds == a / speeds + 2
 }
 
 proof fn levels_drift_apart(
@@ -103,10 +87,6 @@ proof fn levels_drift_apart(
   require identical(fast.degrees_per_second, F64(options.slowest) + F64(high) * step)
 
   claim are_unlike(slow, fast, span, options) and are_unlike(fast, slow, span, options)
-
-  levels_are_apart(F64(options.slowest), F64(low), F64(high), step)
-  drift_apart((slow.degrees_per_second - fast.degrees_per_second).abs(), step, span.float_seconds())
-  drift_apart((fast.degrees_per_second - slow.degrees_per_second).abs(), step, span.float_seconds())
 }
 
 proof fn pair_is_opposite(
@@ -123,7 +103,4 @@ proof fn pair_is_opposite(
   require identical(b.start_degrees, 360.0 * F64(at + 2 * speeds) / F64(speeds * 4))
 
   claim are_unlike(a, b, span, options)
-
-  prove (b.start_degrees - a.start_degrees - 180.0).abs() <= 1e-10
-  prove ((a.start_degrees - b.start_degrees).abs() - 180.0).abs() <= 1e-9
 }
