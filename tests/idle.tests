@@ -1,7 +1,7 @@
 // A person who isn't following any dot, or who has stopped, shouldn't select anything.
 
 import random
-import ../pursuit { Point }
+import ../pursuit { Options, Point }
 import ./visitor { Input, follow, menu, record, selections, with_noise }
 
 test "stopping just before a selection cancels it" {
@@ -9,6 +9,15 @@ test "stopping just before a selection cancels it" {
   followed = follow(selector, each(0..8), 0s, 1.9s)
   stop = followed[followed.size - 1].position
   frozen = record(1.9s, 4s, _ => stop)
+  expect selections(selector, followed + with_noise(frozen, each(0.0, 0.02), 1)).is_empty()
+}
+
+test "a person who stops before any confidence has grown selects nothing, even with slow dots" {
+  selector = menu(4, Options { slowest: 30, fastest: 720 })
+  end = selector.window()
+  followed = follow(selector, each(0..4), 0s, end)
+  stop = followed[followed.size - 1].position
+  frozen = record(end, end + 3s, _ => stop)
   expect selections(selector, followed + with_noise(frozen, each(0.0, 0.02), 1)).is_empty()
 }
 
