@@ -23,15 +23,15 @@ pub fn selects_while_still(
   false
 }
 
-// Whatever came before, input that stops can only select something while the recent span still
-// reaches back to when it stopped. This keeps to the position of `stop`, and returns the time of
-// the last selection after it.
+// Whatever came before, and however slow the dots are, input that has been still for over 400 ms
+// selects nothing. This keeps to the position of `stop`, and returns the time of the last selection
+// after it.
 pub fn last_selection_after_stopping(
   edit selector: Selector,
   stop: Sample,
   times: [Duration],
 ) -> Duration? {
-  claim if result is some(time) { time - selector.recent_span() <= stop.time }
+  claim if result is some(time) { time - 400ms <= stop.time }
 
   _ = selector.observe(stop.time, stop.position) catch _ { return none }
   var last: Duration? = none

@@ -188,8 +188,6 @@ internal spec fn Selector.is_fresh_since(self, time: Duration) -> Bool {
 
 internal spec fn Selector.hold(self) -> Duration { @rules.options.hold }
 
-internal spec fn Selector.recent_span(self) -> Duration { @rules.recent_span }
-
 // Takes one gaze or hand sample, and returns the id of the choice that it selects, if any.
 //
 // The time is on the same clock as for `dots`. The position can have any origin and any units, but
@@ -232,7 +230,7 @@ pub fn Selector.observe(edit self, time: Duration, position: Point) -> Text? fai
 
   // It takes input that has just been moving.
   claim if succeeds and result is not none {
-    trace.moved_from((old self).samples(), time - @rules.recent_span, position)
+    trace.moved_from((old self).samples(), time - 400ms, position)
   }
 
   claim if (old self).has_only_seen(position) { @has_only_seen(position) }

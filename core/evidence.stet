@@ -119,9 +119,7 @@ pub fn Evidence.add(edit self, sample: Sample, rules: Rules) -> Size? {
   }
 
   claim if result is not none { sample.time - @ready_at >= rules.options.hold }
-  claim if result is not none {
-    trace.moved_from(@samples, sample.time - rules.recent_span, sample.position)
-  }
+  claim if result is not none { trace.moved_from(@samples, sample.time - 400ms, sample.position) }
 
   @samples.push(sample)
   elapsed = sample.time - @judged_to

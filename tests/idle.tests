@@ -2,7 +2,7 @@
 
 import random
 import ../pursuit { Options, Point }
-import ./visitor { Input, follow, menu, record, selections, with_noise }
+import ./visitor { Count, Input, follow, menu, record, selections, with_noise }
 
 test "stopping just before a selection cancels it" {
   selector = menu(8)
@@ -19,6 +19,25 @@ test "a person who stops before any confidence has grown selects nothing, even w
   stop = followed[followed.size - 1].position
   frozen = record(end, end + 3s, _ => stop)
   expect selections(selector, followed + with_noise(frozen, each(0.0, 0.02), 1)).is_empty()
+}
+
+test "nothing gains from 400 ms after a stop, whatever the speeds" (count: Count, seed: u32) {
+  var rng = random.new(seed)
+  slowest = rng.between(20, 240)
+  var selector = menu(count, Options { slowest, fastest: rng.between(slowest + 60, 720), hold: 3s })
+  at = rng.below(count)
+  start = 1ms * rng.below(60_000)
+  stop = start + selector.window() + 1ms * rng.between(-500, 2000)
+  noise = each(0.0, 0.005)
+  inputs = record(start, stop + 2s, time => selector.dots(min(time, stop))[at].position, rate: 30)
+
+  var before = 0.0
+  for input in with_noise(inputs, noise, seed) {
+    expect selector.observe(input.time, input.position) is none
+    confidence = selector.dots(input.time).sum(dot => dot.confidence)
+    expect input.time <= stop + 400ms or confidence <= before
+    before = confidence
+  }
 }
 
 test "a straight sweep selects nothing" {
