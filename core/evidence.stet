@@ -15,6 +15,9 @@ const max_credit = 100ms
 // Stray readings that go on for longer than this are a look elsewhere, and not a glitch.
 const max_glitch = 100ms
 
+// However slow the dots are, this much of the newest input has to be moving.
+const stopping_span = 400ms
+
 // Fewer smoothed points than this can lie on an orbit by chance.
 const min_points = 12
 
@@ -61,8 +64,9 @@ spec fn Rules.keeps_following(self, samples: [Sample], at: Int) -> Bool {
   samples.last() is some(newest)
     and @motions.get(at) is some(followed)
     and shape.last()?.time == newest.time
-    and trace.moved_from(samples, newest.time - @recent_span, newest.position)
+    and trace.moved_from(samples, newest.time - 400ms, newest.position)
     and matching.keeps_pace(shape, newest.time - @recent_span, followed)
+    and not matching.has_lost_pace(shape, newest.time - 400ms, followed)
 }
 
 // What one unbroken run of input has shown.
@@ -119,7 +123,9 @@ pub fn Evidence.add(edit self, sample: Sample, rules: Rules) -> Size? {
   }
 
   claim if result is not none { sample.time - @ready_at >= rules.options.hold }
-  claim if result is not none { trace.moved_from(@samples, sample.time - 400ms, sample.position) }
+  claim if result is not none {
+    trace.moved_from(@samples, sample.time - 400ms, sample.position)
+  }
 
   @samples.push(sample)
   elapsed = sample.time - @judged_to
@@ -142,10 +148,11 @@ pub fn Evidence.add(edit self, sample: Sample, rules: Rules) -> Size? {
   // The leader only gains while the input is moving with its dot. If the newest sample was
   // dropped as a stray, the person may have looked away.
   chosen = try leader
-  since = sample.time - rules.recent_span
-  if not trace.has_moved(@samples, since) { return none }
+  followed = rules.motions[chosen]
+  if not trace.has_moved(@samples, sample.time - stopping_span) { return none }
   if shape.last()?.time != sample.time { return none }
-  if not matching.keeps_pace(shape, since, rules.motions[chosen]) { return none }
+  if not matching.keeps_pace(shape, sample.time - rules.recent_span, followed) { return none }
+  if matching.has_lost_pace(shape, sample.time - stopping_span, followed) { return none }
 
   @held[chosen] += credit
   if @held[chosen] >= rules.options.hold { chosen } else { none }

@@ -11,10 +11,16 @@ import ./trace { Sample }
 // that has stopped is off by 1.
 const max_gain_change = 0.5
 
+// In standard errors. Noise alone hardly ever moves a fit this far.
+const max_chance_change = 3.0
+
 // The turn and scale that best map a dot's path onto the input.
 data Fit {
   // Where that map takes the offset (1, 0).
   gain: Point,
+
+  // The gain's standard error, which is how far noise typically moves it.
+  error: F64,
 
   // How much the mapped path is like the input, from 0 to 1.
   correlation: F64,
@@ -38,9 +44,14 @@ fn fit(samples: [Sample], motion: Motion) -> Fit? {
 
   if path_energy == 0.0 or input_energy == 0.0 { return none }
   covariance = Point { x: along, y: across }
+  correlation = covariance.length() / (path_energy * input_energy).sqrt()
+
+  // Rounding can take a perfect fit's correlation just over 1.
+  noise_energy = input_energy * max(1.0 - correlation * correlation, 0.0)
   Fit {
     gain: covariance.divided_by(path_energy),
-    correlation: covariance.length() / (path_energy * input_energy).sqrt(),
+    error: (noise_energy / F64(samples.size) / path_energy).sqrt(),
+    correlation,
   }
 }
 
@@ -64,4 +75,13 @@ pub fn keeps_pace(samples: [Sample], since: Duration, motion: Motion) -> Bool {
   whole = fit(samples, motion) else return false
   recent = fit(samples.filter(sample => sample.time >= since), motion) else return false
   recent.gain.minus(whole.gain).length() <= max_gain_change * whole.gain.length()
+}
+
+// Returns whether the input since a time has fallen out of pace by more than its noise can explain.
+// Unlike keeps_pace, this suits a span in which a slow dot moves very little.
+pub fn has_lost_pace(samples: [Sample], since: Duration, motion: Motion) -> Bool {
+  whole = fit(samples, motion) else return true
+  recent = fit(samples.filter(sample => sample.time >= since), motion) else return true
+  allowed = max(max_gain_change * whole.gain.length(), max_chance_change * recent.error)
+  recent.gain.minus(whole.gain).length() > allowed
 }
