@@ -75,6 +75,19 @@ test "halfway input selects neither dot, whatever the options" (seed: u32) {
   expect not ids.has("{a}") and not ids.has("{b}")
 }
 
+test "a tracker that flips between two people, each following a dot, selects nothing" {
+  selector = menu(4, spacing: 13.0)
+  inputs = record(0s, 6s, time => selector.dots(time)[time / 20ms % 2].position, rate: 50)
+  expect selected_ids(selector, with_noise(inputs, 0.1, 1)).is_empty()
+}
+
+test "nor does a person who looks at each of two dots for half of every window" {
+  selector = menu(12, spacing: 13.0)
+  turn = selector.window() / 2
+  inputs = record(0s, 10s, time => selector.dots(time)[time / turn % 2].position, rate: 50)
+  expect selected_ids(selector, with_noise(inputs, 0.1, 1)).is_empty()
+}
+
 test "a choice fires again only after a whole new window and hold" {
   selector = menu(4)
   fired = selections(selector, follow(selector, 0, 0s, 10s))
