@@ -101,6 +101,14 @@ pub fn Evidence.add(edit self, sample: Sample, rules: Rules) -> Size? {
 
   claim if result is some(chosen) { rules.is_leading(@samples, chosen) }
 
+  // No rival's evidence is hidden. Only age takes a sample out of the window, and a selection rests
+  // on at least two thirds of what's there.
+  claim every before in old @samples {
+    sample.time - before.time > rules.window or any kept in @samples { identical(kept, before) }
+  }
+
+  claim if result is not none { trace.normalize(@samples).size * 3 >= @samples.size * 2 }
+
   // Only the clear leader gains. It gains the time since the last judgment, up to 100 ms, and the
   // others lose twice that. So does the leader, once the person is looking elsewhere.
   spec is_judged = sample.time - old @judged_to >= 40ms

@@ -88,6 +88,25 @@ test "nor does a person who looks at each of two dots for half of every window" 
   expect selected_ids(selector, with_noise(inputs, 0.1, 1)).is_empty()
 }
 
+test "a near-even split between two distant dots selects nothing, whatever the options" (
+  seed: u32,
+) {
+  var rng = random.new(seed)
+  options = any_options(edit rng)
+  count = rng.between(2, 16)
+  selector = menu(count, options, spacing: F64(rng.between(10, 40)))
+  [a, b] = rng.sample(List.filled_by(count, at => at), 2) else panic("expected two")
+  start = 1ms * rng.below(60_000)
+  (cycle, percent) = each((40ms, 50), (selector.window() / rng.between(1, 4), rng.between(45, 55)))
+  first_turn = cycle * percent / 100
+  inputs = record(start, start + selector.window() * 2 + options.hold, time => {
+    at = if (time - start) % cycle < first_turn { a } else { b }
+    selector.dots(time - options.max_lag / 2)[at].position
+  }, rate: 50)
+
+  expect selected_ids(selector, with_noise(inputs, 0.1, seed)).is_empty()
+}
+
 test "a choice fires again only after a whole new window and hold" {
   selector = menu(4)
   fired = selections(selector, follow(selector, 0, 0s, 10s))
