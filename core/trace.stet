@@ -12,8 +12,10 @@ pub data Sample { time: Duration, position: Point }
 
 // Measures the positions from their middle, in units of their typical distance from it, which
 // undoes any shift and uniform scaling, and drops the strays. Returns no samples if most are at a
-// single position.
+// single position, or if over a third are strays.
 pub fn normalize(samples: [Sample]) -> List<Sample> {
+  claim result.is_empty() or result.size * 3 >= samples.size * 2
+
   if samples.is_empty() { return [] }
 
   // Taking a quarter first keeps the distances finite, however large the positions are.
@@ -26,7 +28,11 @@ pub fn normalize(samples: [Sample]) -> List<Sample> {
     Sample { time: samples[at].time, position: points[at].minus(middle).divided_by(spread) }
   })
 
-  scaled.filter(sample => sample.position.length() <= max_distance)
+  kept = scaled.filter(sample => sample.position.length() <= max_distance)
+
+  // So many strays may be following a dot of their own, and dropping them would hide the tie.
+  if (samples.size - kept.size) * 2 > kept.size { return [] }
+  kept
 }
 
 fn median(take values: List<F64>) -> F64 {

@@ -37,6 +37,13 @@ test "a stray is more than three typical distances from the middle" {
   expect normalize(cross(0.0, 1.0) + [sample(1s, 3.01, 0.0)]).size == 5
 }
 
+test "up to a third of the samples can be strays" {
+  near = cross(0.0, 1.0) + [sample(0s, 0.5, 0.5)]
+  stray = sample(1s, 50.0, 0.0)
+  expect normalize(near + List.filled(3, stray)).size == 6
+  expect normalize(near + List.filled(4, stray)).is_empty()
+}
+
 test "the middle is the median, so strays on one side don't move it" {
   expect median([900.0, 1.0, 800.0, 3.0, 2.0]) == 3.0
 }

@@ -96,6 +96,13 @@ test "a tracker's wild readings don't get in the way" {
   expect selected_ids(selector, inputs) == ["5"]
 }
 
+test "nor do they when they're a quarter of the input" {
+  selector = menu(8)
+  var inputs = with_noise(follow(selector, 5, 0s, 3s), 0.2, 1)
+  for at in 0..inputs.size by 4 { inputs[at].position = Point { x: -40.0, y: 0.0 } }
+  expect selected_ids(selector, inputs) == ["5"]
+}
+
 test "a large menu works too" {
   selector = menu(40)
   at = each(0, 9, 14, 25, 39)
