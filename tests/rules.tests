@@ -57,6 +57,17 @@ test "input halfway between two dots selects neither" {
   }
 }
 
+test "nor does it select the dot whose speed is halfway between theirs" {
+  selector = menu(24)
+  (a, b) = each((0, 14), (9, 19))
+  inputs = record(0s, selector.window() * 4, time => {
+    dots = selector.dots(time - 100ms)
+    dots[a].position.plus(dots[b].position).times(0.5)
+  }, rate: 25)
+
+  expect selected_ids(selector, with_noise(inputs, 0.03, 1)).is_empty()
+}
+
 // It can select a third dot, whose speed is halfway between theirs. See NOTES.md.
 test "halfway input selects neither dot, whatever the options" (seed: u32) {
   var rng = random.new(seed)
