@@ -68,13 +68,16 @@ test "nor does it select the dot whose speed is halfway between theirs" {
   expect selected_ids(selector, with_noise(inputs, 0.03, 1)).is_empty()
 }
 
-// It can select a third dot, whose speed is halfway between theirs. See NOTES.md.
-test "halfway input selects neither dot, whatever the options" (seed: u32) {
+test "halfway input selects nothing at all, whatever the options" (seed: u32) {
   var rng = random.new(seed)
   options = any_options(edit rng)
   count = rng.between(2, 24)
   selector = menu(count, options)
-  [a, b] = rng.sample(List.filled_by(count, at => at), 2) else panic("expected two")
+  [a, any_other] = rng.sample(List.filled_by(count, at => at), 2) else panic("expected two")
+
+  // In a large menu, dots two places apart usually go the same way, with one speed between them.
+  b = each(any_other, (a + 2) % count)
+  if a == b { return }
   start = 1ms * rng.below(60_000)
   lag = options.max_lag * rng.between(0, 4) / 4
   inputs = record(start, start + selector.window() * 2 + options.hold, time => {
@@ -82,8 +85,7 @@ test "halfway input selects neither dot, whatever the options" (seed: u32) {
     dots[a].position.plus(dots[b].position).times(0.5)
   }, rate: 25)
 
-  ids = selected_ids(selector, with_noise(inputs, 0.03, seed))
-  expect not ids.has("{a}") and not ids.has("{b}")
+  expect selected_ids(selector, with_noise(inputs, 0.03, seed)).is_empty()
 }
 
 test "a tracker that flips between two people, each following a dot, selects nothing" {
