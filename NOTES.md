@@ -4,7 +4,6 @@
 - **Does every choice need a speed of its own?** There are only two directions, so "distinct speeds, directions and starting angles" is read as a distinct combination. Up to four choices share a speed, two each way and on opposite sides of their circles. That is easier to tell apart than many speeds that are close together. No two choices share a starting angle.
 - **Is a negative factor a uniform scaling?** Not here. It turns the input by half a turn, which is all that tells two opposite dots apart.
 - **Must a person look away before a choice fires again?** No. Following the dot all over again counts as fresh evidence, so a choice repeats like a key that's held down.
-- **Is input halfway between two dots always a near tie?** Not here. A near tie is one between the two best scores. Neither of the two dots is selected, but the point halfway between them circles at the mean of their speeds, and if a third dot has that speed, it can be the clear leader. That has been seen with 24 choices by default, and with 8 for README.md's hand options.
 - **How soon must a stop cancel a selection?** A choice that was nearly selected can still fire after the input stops: usually within 200 ms, and never after 400 ms if it's exactly still. Noise hides a stop from a slow dot for longer. With noise of 0.2 radii, that was up to 0.4 s for README.md's hand options, 0.6 s at 60 degrees a second, and 1.3 s at 30, which is enough for a whole hold. The alternative is to refuse speeds that slow.
 - **Is an even split between two close dots always a tie?** A person who gives two dots equal turns can still get one of them where the orbits are close, since the other's turns can pass for following it. Under generated options, that was 54 in 2,000 visits on a shared orbit, 9 at 2 radii apart and 1 at 5. The alternative is for `Selector.new` to refuse close orbits.
 - **Must changing to another dot always cancel the first?** It does where the orbits are well apart. Where their centers are within about 4 radii, a second dot that's moving the same way can pass for the first, so a choice that was nearly selected can still fire. README.md has figures. The stricter checks that were tried either didn't help, or lost followers who were noisy or drifting.
@@ -21,6 +20,7 @@
 - A pause of more than 500 ms in the samples discards the evidence, and confidence shows as 0. A shorter one, such as a blink, doesn't, and counts as at most 100 ms of following.
 - A sample with the same time as the one before it is ignored.
 - Confidence stays at 0 until there's a full window of input. It grows only for the clear leader, while the newest input keeps pace with its dot. It fades twice as fast once the choice stops leading, or the input has been far from the rest of the window for over 100 ms, and every choice's is 0 after a selection.
+- A choice doesn't lead while the input is more like a point between the next slower and next faster dots than like its own dot. That's a near tie between those two.
 - A sample far from the rest of the window is left out of the match. While over a third of the window is like that, no choice leads.
 - There's no limit on the number of choices, and having none is allowed. A choice's motion depends on its place in the list, the number of choices and the options.
 - If `max_lag` covers more than 120 degrees at the fastest speed, no two dots share both a speed and a direction, so more than four choices take longer.

@@ -51,8 +51,24 @@ pub fn Rules.scores(self, shape: [Sample]) -> List<F64> {
   @motions.map(each_motion => matching.score(points, each_motion, @options.max_lag))
 }
 
+// A point halfway between two dots circles at the mean of their speeds, so a dot with that speed
+// can score well above both. Returns whether the samples are really such a tie between the dots
+// that are next slower and next faster than this one.
+fn Rules.is_tie_around(self, shape: [Sample], middle: Motion) -> Bool {
+  (slower, faster) = motion.neighbors(@motions, middle) else return false
+  matching.is_more_like_blend(trace.smooth(shape), slower, faster, middle)
+}
+
+fn Rules.leader(self, shape: [Sample]) -> Size? {
+  at = try decision.clear_leader(@scores(shape), @options.min_score)
+  if @is_tie_around(shape, @motions[at]) { none } else { at }
+}
+
 spec fn Rules.is_leading(self, samples: [Sample], at: Int) -> Bool {
-  decision.is_clear_leader(@scores(trace.normalize(samples)), at, @options.min_score)
+  shape = trace.normalize(samples)
+  decision.is_clear_leader(@scores(shape), at, @options.min_score)
+    and @motions.get(at) is some(followed)
+    and not @is_tie_around(shape, followed)
 }
 
 spec fn looks_elsewhere(samples: [Sample], now: Duration) -> Bool {
@@ -142,7 +158,7 @@ pub fn Evidence.add(edit self, sample: Sample, rules: Rules) -> Size? {
   @samples.retain(kept => sample.time - kept.time <= rules.window)
 
   shape = trace.normalize(@samples)
-  leader = decision.clear_leader(rules.scores(shape), rules.options.min_score)
+  leader = rules.leader(shape)
   credit = min(elapsed, max_credit)
 
   // Strays are left out of the match, so a choice can go on leading after the person has left it.

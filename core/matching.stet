@@ -26,9 +26,18 @@ data Fit {
   correlation: F64,
 }
 
+fn Fit.apply(self, offset: Point) -> Point {
+  Point { x: @gain.x * offset.x - @gain.y * offset.y, y: @gain.y * offset.x + @gain.x * offset.y }
+}
+
 // Returns none if the input or the dot stays in one place.
 fn fit(samples: [Sample], motion: Motion) -> Fit? {
-  path = samples.map(sample => motion.offset_at(sample.time))
+  fit_path(samples, samples.map(sample => motion.offset_at(sample.time)))
+}
+
+fn fit_path(samples: [Sample], path: [Point]) -> Fit? {
+  require path.size == samples.size
+
   path_middle = point.mean(path)
   input_middle = point.mean(samples.map(sample => sample.position))
 
@@ -66,6 +75,18 @@ pub fn score(samples: [Sample], motion: Motion, max_lag: Duration) -> F64 {
   from_middle = ((turn + half_range + 180.0).floor_mod(360.0) - 180.0).abs()
   unexplained = max(from_middle - half_range.abs(), 0.0)
   best.correlation * unexplained.to_radians().cos()
+}
+
+// Returns whether the input is more like a point between two dots than like a third dot.
+pub fn is_more_like_blend(samples: [Sample], a: Motion, b: Motion, third: Motion) -> Bool {
+  like_a = fit(samples, a) else return false
+  like_b = fit(samples, b) else return false
+  like_third = fit(samples, third) else return false
+  blend = samples.map(sample => {
+    like_a.apply(a.offset_at(sample.time)).plus(like_b.apply(b.offset_at(sample.time)))
+  })
+
+  fit_path(samples, blend) is some(like_blend) and like_blend.correlation > like_third.correlation
 }
 
 // Returns whether the input since a time moves with the dot as the whole of it does. A good score

@@ -57,6 +57,17 @@ pub fn assign(count: Size, options: Options) -> List<Motion> {
   })
 }
 
+// Returns the motions that are next slower and next faster than `middle`, and go the same way.
+pub fn neighbors(motions: [Motion], middle: Motion) -> (Motion, Motion)? {
+  same_way = motions.filter(other => other.direction == middle.direction)
+  slower = same_way.filter(other => other.degrees_per_second < middle.degrees_per_second)
+  faster = same_way.filter(other => other.degrees_per_second > middle.degrees_per_second)
+  (
+    try slower.max_by(other => other.degrees_per_second),
+    try faster.min_by(other => other.degrees_per_second),
+  )
+}
+
 // Returns how much recent input has to be compared with the motions of `count` choices. More
 // choices need closer speeds, and those take longer to drift apart.
 pub fn window(count: Size, options: Options) -> Duration {

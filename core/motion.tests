@@ -18,6 +18,14 @@ test "two choices differ in speed, direction and starting angle" {
   ]
 }
 
+test "a motion's neighbors are the next slower and faster ones that go its way" {
+  motions = assign(20, Options {})
+  (slower, faster) = neighbors(motions, motions[2]) else panic("expected neighbors")
+  expect (slower.degrees_per_second, faster.degrees_per_second) == (210.0, 270.0)
+  expect slower.direction == motions[2].direction and faster.direction == motions[2].direction
+  expect neighbors(motions, motions[each(0, 4)]) is none
+}
+
 test "the window grows with the number of choices" {
   windows = [0, 8, 9, 12, 16, 24].map(count => window(count, Options {}))
   expect windows == [1.6s, 1.6s, 2.7s, 2.7s, 4.05s, 6.75s]
