@@ -201,6 +201,11 @@ pub fn Selector.observe(edit self, time: Duration, position: Point) -> Text? fai
   claim if succeeds { @latest_time == time }
   claim identical(@choices, old @choices) and identical(@rules, old @rules)
 
+  // A sample that's accepted goes into the evidence just as it was given.
+  claim if succeeds and result is none and old @latest_time != time {
+    any kept in @samples() { identical(kept, Sample { time, position }) }
+  }
+
   // A long pause starts the evidence again, and nothing else does but a selection.
   claim if succeeds and (old self).has_paused(time) {
     result is none

@@ -140,6 +140,12 @@ pub fn Evidence.add(edit self, sample: Sample, rules: Rules) -> Size? {
     }
   }
 
+  // What's judged has the new sample, and nothing from before the window.
+  claim any kept in @samples { identical(kept, sample) }
+  claim if is_judged {
+    every kept in @samples { sample.time - kept.time <= rules.window }
+  }
+
   // A choice is selected as soon as it has gained the whole hold, and no sooner.
   claim if result is some(chosen) { @held[chosen] >= rules.options.hold }
   claim if result is none and (old @held).all(held => held < rules.options.hold) {

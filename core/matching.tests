@@ -112,3 +112,20 @@ test "nor has it, however clean it is, while it keeps pace" {
   expect factors.map(factor => has_lost_pace(resized_at_the_end(factor), 1.5s, clockwise))
     == [true, false, false, false, true]
 }
+
+// Over the two seconds, each of these drifts 162 degrees from `clockwise`, and meets it halfway.
+const slower = Motion { ..clockwise, degrees_per_second: 99.0, start_degrees: 111.0 }
+const faster = Motion { ..clockwise, degrees_per_second: 261.0, start_degrees: -51.0 }
+
+test "input is a blend of two dots once it's nearer to that than to the third" {
+  results = [0.0, 0.4, 0.7, 1.0].map(share => {
+    samples = following(clockwise, 0s).map(sample => {
+      between = slower.offset_at(sample.time).plus(faster.offset_at(sample.time)).times(0.5)
+      Sample { ..sample, position: between.times(share).plus(sample.position.times(1.0 - share)) }
+    })
+
+    is_more_like_blend(samples, slower, faster, clockwise)
+  })
+
+  expect results == [false, false, true, true]
+}
