@@ -42,16 +42,16 @@ fn report_following(count: Size, noise: F64) {
   )
 }
 
-// Follows one of 8 dots, and changes to another while the first one's confidence is growing.
-fn report_changing(spacing: F64) {
+// Follows one dot, and changes to another while the first one's confidence is growing.
+fn report_changing(count: Size, spacing: F64) {
   var rng = random.new(1), second = 0, first = 0, latest = 0s
   for round in 0..trials * 5 {
-    var selector = menu(8, spacing)
-    at = round % 8
-    next = (at + 1 + rng.below(7)) % 8
+    var selector = menu(count, spacing)
+    at = round % count
+    next = (at + 1 + rng.below(count - 1)) % count
     start = 1ms * rng.below(60_000)
     change = selector.window() + 1ms * rng.below(700)
-    for step in 0..600 {
+    for step in 0..1200 {
       elapsed = 1s * step / 60
       dot = selector.dots(start + elapsed - 100ms)[if elapsed < change { at } else { next }]
       position = dot.position.plus(jitter(edit rng, 0.2))
@@ -67,7 +67,7 @@ fn report_changing(spacing: F64) {
   }
 
   Console.print(
-    "changing dots, {spacing} apart: {second} got the second, and {first} the first, up to {latest.ms()} ms later"
+    "changing among {count} dots, {spacing} apart: {second} got the second, and {first} the first, up to {latest.ms()} ms later"
   )
 }
 
@@ -90,7 +90,9 @@ fn main() {
     for noise in [0.2, 0.5, 0.8] { report_following(count, noise) }
   }
 
-  for spacing in [5.0, 4.0, 3.0, 2.0, 0.0] { report_changing(spacing) }
+  for count in [8, 24] {
+    for spacing in [5.0, 4.0, 3.0, 2.0, 0.0] { report_changing(count, spacing) }
+  }
 
   var rng = random.new(1)
   report_idle("jitter", 8, 10, () => jitter(edit rng, 1.0))
