@@ -1,12 +1,13 @@
 # Notes
 
 ## Open questions
-- **Does every choice need a speed of its own?** There are only two directions, so "distinct speeds, directions and starting angles" is read as a distinct combination. Up to four choices share a speed, two each way and on opposite sides of their circles. That is easier to tell apart than many speeds that are close together. No two choices share a starting angle.
-- **Is a negative factor a uniform scaling?** Not here. It turns the input by half a turn, which is all that tells two opposite dots apart.
+- **Does every choice need a speed of its own?** There are only two directions, so "distinct speeds, directions and starting angles" is read as a distinct combination. Up to four choices share a speed, two each way and on opposite sides of their circles. That is easier to tell apart than many speeds that are close together. No two choices share a starting angle. With a speed each, 8 choices would need a window of about 4.7 s, and not 1.6 s.
+- **Is a negative factor a uniform scaling?** Not here. It turns the input by half a turn, which is all that tells two opposite dots apart, so it can select the opposite one.
 - **Must a person look away before a choice fires again?** No. Following the dot all over again counts as fresh evidence, so a choice repeats like a key that's held down.
 - **How soon must a stop cancel a selection?** A choice that was nearly selected can still fire after the input stops: usually within 200 ms, and never after 400 ms if it's exactly still. Noise hides a stop from a slow dot for longer. With noise of 0.2 radii, that was up to 0.4 s for README.md's hand options, 0.6 s at 60 degrees a second, and 1.3 s at 30, which is enough for a whole hold. The alternative is to refuse speeds that slow.
+- **Is input that's nearly halfway between two opposite dots a tie?** Not here. Their motions cancel, so a point that's 53% of the way to one traces a small copy of that dot's path, and selects it if the noise is low. Refusing that would make the choice depend on the input's scale. The alternative is to have no opposite dots, which makes more than four choices slower.
 - **Is an even split between two close dots always a tie?** A person who gives two dots equal turns can still get one of them where the orbits are close, since the other's turns can pass for following it. Under generated options, that was 54 in 2,000 visits on a shared orbit, 9 at 2 radii apart and 1 at 5. The alternative is for `Selector.new` to refuse close orbits.
-- **Must changing to another dot always cancel the first?** It does where the orbits are well apart. Where their centers are within about 4 radii, a second dot that's moving the same way can pass for the first, so a choice that was nearly selected can still fire. README.md has figures. The stricter checks that were tried either didn't help, or lost followers who were noisy or drifting.
+- **Must changing to another dot always cancel the first?** It does where the orbits are well apart. Where their centers are within about 4 radii, a second dot that's moving the same way can pass for the first, so a choice that was nearly selected can still fire. README.md has figures. The stricter checks that were tried either didn't help, or lost followers who were noisy or drifting. Refusing close orbits would settle this too.
 
 ## Rules that must always hold
 1. I get the choice whose dot I follow, even if I'm a little behind it and the tracker is noisy.
