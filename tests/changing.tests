@@ -1,8 +1,10 @@
 // A person changes from one dot to another before the first is selected.
 
 import random
-import ../pursuit { Options, Point }
-import ./visitor { Count, feed, follow, menu, record, selected_ids, with_noise }
+import ../pursuit { Options, Point, Selector }
+import ./visitor {
+  Count, Input, feed, follow, menu, moved, record, selected_ids, selections, with_noise,
+}
 
 const hand = Options { slowest: 90, fastest: 180, max_lag: 700ms }
 
@@ -73,4 +75,43 @@ test "a change never selects a third dot, however close the orbits are" (count: 
 
   ids = selected_ids(selector, with_noise(inputs, 0.1, seed))
   expect ids.last() == "{second}" and ids.all(id => id == "{first}" or id == "{second}")
+}
+
+fn changing(
+  selector: Selector,
+  first: Size,
+  second: Size,
+  change: Duration,
+  end: Duration,
+) -> List<Input> {
+  follow(selector, first, 0s, change, rate: 50) + follow(selector, second, change, end, rate: 50)
+}
+
+test "on a shared orbit, a dot that was left seconds ago doesn't fire" {
+  (count, options, first, second, change, due, end) = each(
+    (24, Options {}, 9, 2, 6.8s, 14.4s, 15s),
+    (8, hand, 1, 4, 4.6s, 10.8s, 11s),
+    (12, Options {}, 8, 4, 2.6s, 6.1s, 6.5s),
+  )
+
+  selector = menu(count, options, spacing: 0.0)
+  fired = selections(selector, changing(selector, first, second, change, end))
+  expect fired.map(selection => selection.id) == ["{second}"]
+  expect fired[0].time <= due
+}
+
+test "nor does it keep any confidence" {
+  var selector = menu(24, spacing: 0.0)
+  for input in changing(selector, 9, 2, 6.8s, 15s) {
+    _ = selector.observe(input.time, input.position)
+    expect input.time < 8.4s or selector.dots(input.time)[9].confidence == 0.0
+  }
+}
+
+test "a change on a shared orbit goes the same way when it's shifted and scaled" {
+  selector = menu(24, spacing: 0.0)
+  inputs = changing(selector, 9, 2, 6.8s, 15s)
+  fired = selections(selector, moved(inputs, 0.001, Point { x: 5.0, y: -3.0 }))
+  expect fired.map(selection => selection.id) == ["2"]
+  expect fired == selections(selector, inputs)
 }

@@ -1,7 +1,8 @@
 import random
 import ../pursuit { Options, Point }
 import ./visitor {
-  Count, any_options, feed, follow, menu, record, selected_ids, selections, with_noise,
+  Count, Input, Selection, any_options, feed, follow, menu, record, selected_ids, selections,
+  with_noise,
 }
 
 test "every choice can be selected, at any lag that's allowed" {
@@ -177,4 +178,22 @@ test "a follower gets their choice on time, whatever the options" (count: Count,
 
   // It can be late by the 100 ms between samples, and the 40 ms before the first judgment.
   expect only.id == "{at}" and due <= only.time <= due + 140ms
+}
+
+test "a follower on a shared orbit gets their choice on time" {
+  selector = menu(24, spacing: 0.0)
+  expect selections(selector, follow(selector, 9, 0s, 8s, rate: 50))
+    == [Selection { time: 7480ms, id: "9" }]
+}
+
+test "a follower whose input drifts or is flattened gets their choice" {
+  selector = menu(8, spacing: 0.0)
+  at = each(0..8)
+  (drift, height) = each((0.5, 1.0), (0.0, 0.5))
+  inputs = follow(selector, at, 0s, 3s, rate: 50).map(input => {
+    x = input.position.x + drift * input.time.float_seconds()
+    Input { ..input, position: Point { x, y: input.position.y * height } }
+  })
+
+  expect selected_ids(selector, inputs) == ["{at}"]
 }
