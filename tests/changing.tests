@@ -115,3 +115,33 @@ test "a change on a shared orbit goes the same way when it's shifted and scaled"
   expect fired.map(selection => selection.id) == ["2"]
   expect fired == selections(selector, inputs)
 }
+
+// The hold is too long to finish, so that any gain shows, and not just one that would select.
+test "a dot that was left only fades after 1.2 s, however close the orbits are" (seed: u32) {
+  set_time_limit(120s)
+  var rng = random.new(seed)
+  options = Options { ..each(Options {}, hand), hold: 1m }
+  count = rng.between(2, 24)
+  var selector = menu(count, options, spacing: each(0.0, 3.0 * rng.float()))
+  [first, any_other] = rng.sample(List.filled_by(count, at => at), 2) else panic("expected two")
+
+  // In a large menu, dots two places apart usually go the same way, at nearly the same speed.
+  second = each(any_other, (first + 2) % count)
+  if second == first { return }
+  start = 1ms * rng.below(60_000)
+  change = start + selector.window() + 1ms * rng.between(-1000, 3000)
+  lag = options.max_lag * rng.between(0, 4) / 4
+  inputs = record(start, change + selector.window() / 2 + 1s, time => {
+    selector.dots(time - lag)[if time < change { first } else { second }].position
+  }, rate: rng.between(10, 25))
+
+  blink = change + 1ms * rng.below(2000)
+  reopened = blink + 1ms * rng.below(400)
+  var before = 0.0
+  for input in inputs.filter(seen => not (blink <= seen.time < reopened)) {
+    _ = selector.observe(input.time, input.position)
+    confidence = selector.dots(input.time)[first].confidence
+    expect input.time <= change + 1.2s or confidence < before or confidence == 0.0
+    before = confidence
+  }
+}
