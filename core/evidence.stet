@@ -18,6 +18,9 @@ const max_glitch = 100ms
 // However slow the dots are, this much of the newest input has to be moving.
 const stopping_span = 400ms
 
+// A choice doesn't lead while this much of the newest input plainly follows another dot.
+const changing_span = 1s
+
 // Fewer smoothed points than this can lie on an orbit by chance.
 const min_points = 12
 
@@ -59,16 +62,36 @@ fn Rules.is_tie_around(self, shape: [Sample], middle: Motion) -> Bool {
   matching.is_more_like_blend(trace.smooth(shape), slower, faster, middle)
 }
 
-fn Rules.leader(self, shape: [Sample]) -> Size? {
-  at = try decision.clear_leader(@scores(shape), @options.min_score)
-  if @is_tie_around(shape, @motions[at]) { none } else { at }
+// A dot that the person has left can keep the best score for much of a window. Returns whether the
+// samples since a time plainly follow another dot better than this one.
+fn Rules.is_outdone(
+  self,
+  samples: [Sample],
+  shape: [Sample],
+  since: Duration,
+  followed: Motion,
+) -> Bool {
+  // Samples at the new dot can be strays within the window, and those before or after a blink can
+  // be strays within the span. So this takes whichever view keeps more of them.
+  in_window = shape.filter(kept => kept.time >= since)
+  alone = trace.normalize(samples.filter(kept => kept.time >= since))
+  recent = trace.smooth(if alone.size > in_window.size { alone } else { in_window })
+  matching.follows_another(recent, trace.smooth(shape), followed, @motions, @options.max_lag)
 }
 
-spec fn Rules.is_leading(self, samples: [Sample], at: Int) -> Bool {
+fn Rules.leader(self, samples: [Sample], shape: [Sample], now: Duration) -> Size? {
+  at = try decision.clear_leader(@scores(shape), @options.min_score)
+  if @is_tie_around(shape, @motions[at]) { return none }
+  if @is_outdone(samples, shape, now - changing_span, @motions[at]) { return none }
+  at
+}
+
+spec fn Rules.is_leading(self, samples: [Sample], now: Duration, at: Int) -> Bool {
   shape = trace.normalize(samples)
   decision.is_clear_leader(@scores(shape), at, @options.min_score)
     and @motions.get(at) is some(followed)
     and not @is_tie_around(shape, followed)
+    and not @is_outdone(samples, shape, now - 1s, followed)
 }
 
 spec fn looks_elsewhere(samples: [Sample], now: Duration) -> Bool {
@@ -115,7 +138,7 @@ pub fn Evidence.add(edit self, sample: Sample, rules: Rules) -> Size? {
     identical(kept, sample) or any before in old @samples { identical(kept, before) }
   }
 
-  claim if result is some(chosen) { rules.is_leading(@samples, chosen) }
+  claim if result is some(chosen) { rules.is_leading(@samples, sample.time, chosen) }
 
   // No rival's evidence is hidden. Only age takes a sample out of the window, and a selection rests
   // on at least two thirds of what's there.
@@ -133,7 +156,9 @@ pub fn Evidence.add(edit self, sample: Sample, rules: Rules) -> Size? {
   claim if not is_judged { @held == old @held and result is none }
   claim @judged_to == if is_judged { sample.time } else { old @judged_to }
   claim every at, held in old @held {
-    if is_judged and rules.is_leading(@samples, at) and not looks_elsewhere(@samples, sample.time) {
+    if is_judged
+        and rules.is_leading(@samples, sample.time, at)
+        and not looks_elsewhere(@samples, sample.time) {
       @held[at] == if rules.keeps_following(@samples, at) { held + counted } else { held }
     } else if is_judged {
       @held[at] == max(held - counted * 2, 0s)
@@ -164,7 +189,7 @@ pub fn Evidence.add(edit self, sample: Sample, rules: Rules) -> Size? {
   @samples.retain(kept => sample.time - kept.time <= rules.window)
 
   shape = trace.normalize(@samples)
-  leader = rules.leader(shape)
+  leader = rules.leader(@samples, shape, sample.time)
   credit = min(elapsed, max_credit)
 
   // Strays are left out of the match, so a choice can go on leading after the person has left it.

@@ -14,6 +14,14 @@ const max_gain_change = 0.5
 // In standard errors. Noise alone hardly ever moves a fit this far.
 const max_chance_change = 3.0
 
+// How many times larger one dot's misfit has to be than another's for the difference to be plain.
+// Noise adds to both. Any lower, and a follower whose circles are flattened would often pass for
+// following a faster or a slower dot.
+const plain_misfit_ratio = 4.0
+
+// With fewer smoothed points than this, noise can make a difference look plain.
+const min_points_to_compare = 6
+
 // The turn and scale that best map a dot's path onto the input.
 data Fit {
   // Where that map takes the offset (1, 0).
@@ -25,6 +33,8 @@ data Fit {
   // How much the mapped path is like the input, from 0 to 1.
   correlation: F64,
 }
+
+fn Fit.turn_degrees(self) -> F64 { @gain.y.atan2(@gain.x).to_degrees() }
 
 fn Fit.apply(self, offset: Point) -> Point {
   Point { x: @gain.x * offset.x - @gain.y * offset.y, y: @gain.y * offset.x + @gain.x * offset.y }
@@ -68,13 +78,37 @@ fn fit_path(samples: [Sample], path: [Point]) -> Fit? {
 // to `max_lag` suits it best. Input that doesn't move scores 0.
 pub fn score(samples: [Sample], motion: Motion, max_lag: Duration) -> F64 {
   best = fit(samples, motion) else return 0.0
-  turn = best.gain.y.atan2(best.gain.x).to_degrees()
+  turn = best.turn_degrees()
 
   // The turns that lag explains are those within half_range of -half_range.
   half_range = motion.degrees_in(max_lag) / 2.0
   from_middle = ((turn + half_range + 180.0).floor_mod(360.0) - 180.0).abs()
   unexplained = max(from_middle - half_range.abs(), 0.0)
   best.correlation * unexplained.to_radians().cos()
+}
+
+// Returns the share of the input's motion, from 0 to 1, that following the dot doesn't explain.
+fn misfit(samples: [Sample], motion: Motion, max_lag: Duration) -> F64 {
+  // Rounding can take a perfect score just over 1.
+  1.0 - score(samples, motion, max_lag).clamp(0.0, 1.0).powi(2)
+}
+
+// Returns whether the recent input plainly follows one of the motions better than `own`, which is
+// the one that the whole of the input follows.
+pub fn follows_another(
+  recent: [Sample],
+  samples: [Sample],
+  own: Motion,
+  motions: [Motion],
+  max_lag: Duration,
+) -> Bool {
+  if recent.size < min_points_to_compare { return false }
+
+  // A person who has been a little too late or too early all along hasn't left their dot.
+  whole = fit(samples, own) else return false
+  as_followed = Motion { ..own, start_degrees: own.start_degrees + whole.turn_degrees() }
+  own_misfit = min(misfit(recent, own, max_lag), misfit(recent, as_followed, 0s))
+  motions.any(other => misfit(recent, other, max_lag) * plain_misfit_ratio < own_misfit)
 }
 
 // Returns whether the input is more like a point between two dots than like a third dot.

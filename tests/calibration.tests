@@ -88,7 +88,7 @@ test "any visit does, whatever the options" (
 ) {
   var rng = random.new(seed)
   options = any_options(edit rng)
-  selector = menu(count, options)
+  selector = menu(count, options, spacing: each(5.0, 0.0))
   inputs = visit(selector, options, acts, seed)
 
   // The shift is in the new units, so that it can't round the motion away.

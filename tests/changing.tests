@@ -63,7 +63,7 @@ test "a change at any moment gets the second dot alone" (count: Count, seed: u32
   expect selected_ids(selector, with_noise(inputs, 0.1, seed)) == ["{second}"]
 }
 
-// Where orbits are close, the second dot can pass for the first for a while. See NOTES.md.
+// Where orbits are close, the second dot can pass for the first for a while. See README.md.
 test "a change never selects a third dot, however close the orbits are" (count: Count, seed: u32) {
   var rng = random.new(seed)
   selector = menu(count, spacing: each(0.0, 1.0, 2.5))
@@ -114,6 +114,13 @@ test "a change on a shared orbit goes the same way when it's shifted and scaled"
   fired = selections(selector, moved(inputs, 0.001, Point { x: 5.0, y: -3.0 }))
   expect fired.map(selection => selection.id) == ["2"]
   expect fired == selections(selector, inputs)
+}
+
+test "a little noise and some wild readings don't hide a change" (seed: u32) {
+  selector = menu(8, hand, spacing: 0.0)
+  var inputs = with_noise(changing(selector, 1, 4, 4.6s, 11s), 0.02, seed)
+  for at in 0..inputs.size by 13 { inputs[at].position = Point { x: -40.0, y: 0.0 } }
+  expect selected_ids(selector, inputs) == ["4"]
 }
 
 // The hold is too long to finish, so that any gain shows, and not just one that would select.

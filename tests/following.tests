@@ -186,6 +186,14 @@ test "a follower on a shared orbit gets their choice on time" {
     == [Selection { time: 7480ms, id: "9" }]
 }
 
+// Among so many, some dot at nearly the same speed is often better placed for the last second.
+test "so does one who is always a little too late or too early" {
+  selector = menu(24, spacing: 0.0)
+  at = each(0..24)
+  expect selections(selector, follow(selector, at, 0s, 8s, each(-60ms, 330ms), rate: 25))
+    == [Selection { time: 7480ms, id: "{at}" }]
+}
+
 test "a follower whose input drifts or is flattened gets their choice" {
   selector = menu(8, spacing: 0.0)
   at = each(0..8)
