@@ -1,14 +1,18 @@
 // Measures accuracy and speed on simulated people. Every orbit has a radius of 1.
 
 import random
-import ../pursuit { Choice, Point, Selector }
+import ../pursuit { Choice, Options, Point, Selector }
 
 const trials = 200
 
-fn menu(count: Size, spacing: F64 = 0.0) -> Selector {
-  Selector.new(List.filled_by(count, at => {
+const hand = Options { slowest: 90, fastest: 180, max_lag: 700ms }
+
+fn menu(count: Size, spacing: F64 = 0.0, options: Options = Options {}) -> Selector {
+  choices = List.filled_by(count, at => {
     Choice { id: "{at}", center: Point { x: spacing * F64(at), y: 0.0 }, radius: 1.0 }
-  }))
+  })
+
+  Selector.new(choices, options)
 }
 
 fn jitter(edit rng: random.Rng, deviation: F64) -> Point {
@@ -43,22 +47,23 @@ fn report_following(count: Size, noise: F64) {
 }
 
 // Follows one dot, and changes to another while the first one's confidence is growing.
-fn report_changing(count: Size, spacing: F64) {
-  var rng = random.new(1), second = 0, first = 0, latest = 0s
+fn report_changing(name: Str, options: Options, count: Size, spacing: F64, noise: F64 = 0.2) {
+  var rng = random.new(1), second = 0, first = 0, late = 0, latest = 0s
   for round in 0..trials * 5 {
-    var selector = menu(count, spacing)
+    var selector = menu(count, spacing, options)
     at = round % count
     next = (at + 1 + rng.below(count - 1)) % count
     start = 1ms * rng.below(60_000)
     change = selector.window() + 1ms * rng.below(700)
-    for step in 0..1200 {
+    for step in 0..3600 {
       elapsed = 1s * step / 60
       dot = selector.dots(start + elapsed - 100ms)[if elapsed < change { at } else { next }]
-      position = dot.position.plus(jitter(edit rng, 0.2))
+      position = dot.position.plus(jitter(edit rng, noise))
       id = selector.observe(start + elapsed, position) else continue
       if id == "{next}" { second += 1 }
       if id == "{at}" {
         first += 1
+        if elapsed - change > 1.2s { late += 1 }
         latest = max(latest, elapsed - change)
       }
 
@@ -67,7 +72,7 @@ fn report_changing(count: Size, spacing: F64) {
   }
 
   Console.print(
-    "changing among {count} dots, {spacing} apart: {second} got the second, and {first} the first, up to {latest.ms()} ms later"
+    "changing among {count} dots, {spacing} apart, {name} options, noise {noise}: {second} got the second, and {first} the first, {late} of them over 1.2 s later, and up to {latest.ms()} ms"
   )
 }
 
@@ -90,8 +95,11 @@ fn main() {
     for noise in [0.2, 0.5, 0.8] { report_following(count, noise) }
   }
 
-  for count in [8, 24] {
-    for spacing in [5.0, 4.0, 3.0, 2.0, 0.0] { report_changing(count, spacing) }
+  for (name, options) in [("default", Options {}), ("hand", hand)] {
+    for count in [8, 24] {
+      for spacing in [5.0, 3.0, 0.0] { report_changing(name, options, count, spacing) }
+      report_changing(name, options, count, 0.0, noise: 0.0)
+    }
   }
 
   var rng = random.new(1)
