@@ -40,6 +40,14 @@ test "nothing gains from 400 ms after a stop, whatever the speeds" (count: Count
   }
 }
 
+// The window and the hold can't be complete until 1.1 s after this stop.
+test "noise doesn't let the slowest dot fire over a second after a stop" {
+  selector = menu(4, Options { slowest: 30, fastest: 120 })
+  stop = selector.window() - 400ms
+  inputs = record(0s, stop + 3s, time => selector.dots(min(time, stop) - 100ms)[0].position)
+  expect selections(selector, with_noise(inputs, 0.2, each(1..=10))).is_empty()
+}
+
 test "a straight sweep selects nothing" {
   angle = F64(each(0..8) * 45).to_radians()
   heading = Point { x: angle.cos(), y: angle.sin() }

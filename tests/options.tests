@@ -9,10 +9,17 @@ test "the defaults are those in README.md" {
 }
 
 test "each option has its range" {
-  expect [0, 1, 720, 721].map(n => Speed.of(n) is not none) == [false, true, true, false]
+  expect [0, 59, 60, 720, 721].map(n => Speed.of(n) is not none)
+    == [false, false, true, true, false]
   expect [0.0, 0.01, 1.0, 1.01].map(x => Score.of(x) is not none) == [false, true, true, false]
   expect Lag.of(-1us) is none and Lag.of(0s) is not none
   expect Hold.of(0s) is none and Hold.of(1us) is not none
+}
+
+test "the slowest dots that are allowed can be selected" {
+  selector = menu(4, Options { slowest: 60, fastest: 120 }, spacing: 0.0)
+  fired = selections(selector, follow(selector, 2, 0s, 6s, rate: 50))
+  expect fired.map(selection => (selection.id, selection.time)) == [("2", 5.52s)]
 }
 
 // At 25 Hz, every sample after the first window is judged, so these times are exact.
