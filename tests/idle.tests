@@ -1,7 +1,7 @@
 // A person who isn't following any dot, or who has stopped, shouldn't select anything.
 
 import random
-import ../pursuit { Options, Point }
+import ../pursuit { Options, Point, Speed }
 import ./visitor { Count, Input, follow, menu, record, selections, with_noise }
 
 test "stopping just before a selection cancels it" {
@@ -46,6 +46,26 @@ test "noise doesn't let the slowest dot fire over a second after a stop" {
   stop = selector.window() - 400ms
   inputs = record(0s, stop + 3s, time => selector.dots(min(time, stop) - 100ms)[0].position)
   expect selections(selector, with_noise(inputs, 0.2, each(1..=10))).is_empty()
+}
+
+// The speed is drawn from its type, so this covers whatever speeds are allowed.
+test "nothing gains from a second after a noisy stop, at any speed" (speed: Speed, seed: u32) {
+  var rng = random.new(seed)
+
+  // Leaving room above the slowest speed keeps the window, and with it the test, short.
+  var selector = menu(4, Options { slowest: min(speed, 620), fastest: 720, hold: 1m })
+  at = each(0, 1)
+  start = 1ms * rng.below(60_000)
+  stop = start + selector.window() + 1ms * rng.between(-500, 700)
+  inputs = record(start, stop + 2s, time => selector.dots(min(time, stop))[at].position)
+
+  var before = 0.0
+  for input in with_noise(inputs, 0.2, seed) {
+    _ = selector.observe(input.time, input.position)
+    confidence = selector.dots(input.time).sum(dot => dot.confidence)
+    expect input.time <= stop + 1s or confidence <= before
+    before = confidence
+  }
 }
 
 test "a straight sweep selects nothing" {
