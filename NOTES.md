@@ -4,7 +4,6 @@
 - **Does every choice need a speed of its own?** There are only two directions, so "distinct speeds, directions and starting angles" is read as a distinct combination. Up to four choices share a speed, two each way and on opposite sides of their circles. That is easier to tell apart than many speeds that are close together. No two choices share a starting angle. With a speed each, 8 choices would need a window of about 4.7 s, and not 1.6 s.
 - **Is a negative factor a uniform scaling?** Not here. It turns the input by half a turn, which is all that tells two opposite dots apart, so it can select the opposite one.
 - **Must a person look away before a choice fires again?** No. Following the dot all over again counts as fresh evidence, so a choice repeats like a key that's held down.
-- **How soon must a stop cancel a selection?** A choice that was nearly selected can still fire after the input stops: usually within 200 ms, and never after 400 ms if it's exactly still. Noise hides a stop from a slow dot for longer. With noise of 0.2 radii, that was up to 0.4 s for README.md's hand options, 0.6 s at 60 degrees a second, and 1.3 s at 30, which is enough for a whole hold. The alternative is to refuse speeds that slow.
 - **Is input that's nearly halfway between two opposite dots a tie?** Not here. Their motions cancel, so a point that's 53% of the way to one traces a small copy of that dot's path, and selects it if the noise is low. Refusing that would make the choice depend on the input's scale. The alternative is to have no opposite dots, which makes more than four choices slower.
 - **Is an even split between two close dots always a tie?** A person who gives two dots equal turns can still get one of them where the orbits are close, since the other's turns can pass for following it. Under generated options, that was 54 in 2,000 visits on a shared orbit, 9 at 2 radii apart and 1 at 5. The alternative is for `Selector.new` to refuse close orbits.
 - **Should a second change of dots keep the first dot out too?** A second of input with a change in it may follow no one dot plainly. So a person who leaves a dot, follows another, and within 2 s changes to a third can still get the first, which rule 7 doesn't foresee. With exact input on a shared orbit, it fired over 1.2 s after they left it in 28 of 8,000 such visits, at most a second after the last change. It's left so, to keep to one simple rule. Comparing the last half second as well stopped 27 of the 28, but delayed some followers whose circles are flattened.
@@ -20,6 +19,7 @@
 
 ## Other rules
 - A pause of more than 500 ms in the samples discards the evidence, and confidence shows as 0. A shorter one, such as a blink, doesn't, and counts as at most 100 ms of following.
+- A choice that was nearly selected can still fire just after the input stops, but never after 400 ms if it's exactly still. Speeds below 60 degrees a second are refused, since noise would hide a stop for too long.
 - A sample with the same time as the one before it is ignored.
 - Confidence stays at 0 until there's a full window of input. It grows only for the clear leader, while the newest input keeps pace with its dot. It fades twice as fast once the choice stops leading, or the input has been far from the rest of the window for over 100 ms, and every choice's is 0 after a selection.
 - A choice doesn't lead while the input is more like a point between the next slower and next faster dots than like its own dot. That's a near tie between those two.

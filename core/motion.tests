@@ -143,6 +143,6 @@ test "a window shows most of a turn of the slowest dot" (count: Count, options: 
 }
 
 test "the recent span is 400 ms, or a fifth of a turn of the slowest dot if that's longer" {
-  spans = [360, 180, 90, 1].map(slowest => recent_span(Options { slowest, fastest: 720 }))
-  expect spans == [400ms, 400ms, 800ms, 72s]
+  spans = [360, 180, 90, 60].map(slowest => recent_span(Options { slowest, fastest: 720 }))
+  expect spans == [400ms, 400ms, 800ms, 1.2s]
 }

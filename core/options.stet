@@ -1,6 +1,7 @@
 // In degrees of an orbit per second. Input is smoothed over a fraction of a second, which would
-// blur a faster orbit away.
-pub type Speed = Int where 1 <= it <= 720
+// blur a faster orbit away. A slower dot moves so little that a tracker's noise would hide a stop
+// for longer than the default hold.
+pub type Speed = Int where 60 <= it <= 720
 
 pub type Lag = Duration where it >= 0s
 pub type Hold = Duration where it > 0s

@@ -112,7 +112,7 @@ test "a large menu works too" {
 }
 
 test "any range of speeds works" {
-  (slowest, fastest) = each((20, 40), (30, 720), (100, 130), (360, 480), (600, 720))
+  (slowest, fastest) = each((60, 80), (60, 720), (100, 130), (360, 480), (600, 720))
   max_lag = each(0s, 250ms, 2s)
   selector = menu(6, Options { slowest, fastest, max_lag })
   for at in 0..6 {

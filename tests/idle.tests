@@ -13,7 +13,7 @@ test "stopping just before a selection cancels it" {
 }
 
 test "a person who stops before any confidence has grown selects nothing, even with slow dots" {
-  selector = menu(4, Options { slowest: 30, fastest: 720 })
+  selector = menu(4, Options { slowest: 60, fastest: 720 })
   end = selector.window()
   followed = follow(selector, each(0..4), 0s, end)
   stop = followed[followed.size - 1].position
@@ -23,7 +23,7 @@ test "a person who stops before any confidence has grown selects nothing, even w
 
 test "nothing gains from 400 ms after a stop, whatever the speeds" (count: Count, seed: u32) {
   var rng = random.new(seed)
-  slowest = rng.between(20, 240)
+  slowest = rng.between(60, 240)
   var selector = menu(count, Options { slowest, fastest: rng.between(slowest + 60, 720), hold: 3s })
   at = rng.below(count)
   start = 1ms * rng.below(60_000)
@@ -42,7 +42,7 @@ test "nothing gains from 400 ms after a stop, whatever the speeds" (count: Count
 
 // The window and the hold can't be complete until 1.1 s after this stop.
 test "noise doesn't let the slowest dot fire over a second after a stop" {
-  selector = menu(4, Options { slowest: 30, fastest: 120 })
+  selector = menu(4, Options { slowest: 60, fastest: 120 })
   stop = selector.window() - 400ms
   inputs = record(0s, stop + 3s, time => selector.dots(min(time, stop) - 100ms)[0].position)
   expect selections(selector, with_noise(inputs, 0.2, each(1..=10))).is_empty()

@@ -77,8 +77,8 @@ pub fn selected_ids(selector: Selector, inputs: [Input]) -> List<Text> {
 
 pub type Count = Int where 2 <= it <= 12
 
-// Draws options from the ranges that suit a person. Slower dots or closer speeds only lengthen the
-// window, and with it the test.
+// Draws options from the ranges that suit a person. Closer speeds only lengthen the window, and
+// with it the test.
 pub fn any_options(edit rng: random.Rng) -> Options {
   slowest = rng.between(60, 600)
   Options {
