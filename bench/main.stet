@@ -76,6 +76,27 @@ fn report_changing(name: Str, options: Options, count: Size, spacing: F64, noise
   )
 }
 
+// Follows the slowest dot that's allowed, and keeps still while its confidence is growing.
+fn report_stopping(rate: Int) {
+  var rng = random.new(1), fired = 0, latest = 0s
+  for _ in 0..trials * 5 {
+    var selector = menu(4, options: Options { slowest: 60, fastest: 120 })
+    start = 1ms * rng.below(60_000)
+    stop = selector.window() + 1ms * rng.below(700)
+    for step in 0..10 * rate {
+      elapsed = 1s * step / rate
+      dot = selector.dots(start + min(elapsed, stop) - 100ms)[0]
+      if selector.observe(start + elapsed, dot.position.plus(jitter(edit rng, 0.2))) is not none {
+        fired += 1
+        latest = max(latest, elapsed - stop)
+        break
+      }
+    }
+  }
+
+  Console.print("stopping at {rate} Hz: {fired} still selected, up to {latest.ms()} ms later")
+}
+
 // Feeds an hour of input that follows no dot.
 fn report_idle(name: Str, count: Size, rate: Int, next_position: fn() -> Point) {
   var selector = menu(count), fired = 0
@@ -101,6 +122,8 @@ fn main() {
       report_changing(name, options, count, 0.0, noise: 0.0)
     }
   }
+
+  for rate in [60, 30, 10] { report_stopping(rate) }
 
   var rng = random.new(1)
   report_idle("jitter", 8, 10, () => jitter(edit rng, 1.0))
