@@ -123,6 +123,23 @@ test "a little noise and some wild readings don't hide a change" (seed: u32) {
   expect selected_ids(selector, inputs) == ["4"]
 }
 
+// Within the last second alone, the samples on one side of such a blink can look like strays.
+test "nor does the longest blink" {
+  var selector = menu(24, Options { hold: 1m }, spacing: 0.0)
+  inputs = changing(selector, 9, 2, 7.8s, 10.6s)
+  blink = 9s + 20ms * each(0..4)
+  seen = inputs.filter(input => not (blink <= input.time < blink + 480ms))
+  levels = seen.map(input => {
+    _ = selector.observe(input.time, input.position)
+    selector.dots(input.time)[9].confidence
+  })
+
+  // At 50 Hz, only every other sample is judged.
+  for at, input in seen {
+    if input.time > 9s { expect levels[at] < levels[at - 2] or levels[at] == 0.0 }
+  }
+}
+
 // The hold is too long to finish, so that any gain shows, and not just one that would select.
 test "a dot that was left only fades after 1.2 s, however close the orbits are" (seed: u32) {
   set_time_limit(120s)
