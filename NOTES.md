@@ -1,18 +1,13 @@
 # Notes
 
 ## Open questions
-- **Does every choice need a speed of its own?** There are only two directions, so "distinct speeds, directions and starting angles" is read as a distinct combination. Up to four choices share a speed, two each way and on opposite sides of their circles. That is easier to tell apart than many speeds that are close together. No two choices share a starting angle. With a speed each, 8 choices would need a window of about 4.7 s, and not 1.6 s.
-- **Is a negative factor a uniform scaling?** Not here. It turns the input by half a turn, which is all that tells two opposite dots apart, so it can select the opposite one.
-- **Must a person look away before a choice fires again?** No. Following the dot all over again counts as fresh evidence, so a choice repeats like a key that's held down.
-- **Is input that's nearly halfway between two opposite dots a tie?** Not here. Their motions cancel, so a point that's 53% of the way to one traces a small copy of that dot's path, and selects it if the noise is low. Refusing that would make the choice depend on the input's scale. The alternative is to have no opposite dots, which makes more than four choices slower.
-- **Is an even split between two close dots always a tie?** A person who gives two dots equal turns can still get one of them where the orbits are close, since the other's turns can pass for following it. Under generated options, that was 54 in 2,000 visits on a shared orbit, 9 at 2 radii apart and 1 at 5. The alternative is for `Selector.new` to refuse close orbits.
 - **Should a second change of dots keep the first dot out too?** A second of input with a change in it may follow no one dot plainly. So a person who leaves a dot, follows another, and within 2 s changes to a third can still get the first, which rule 7 doesn't foresee. With exact input on a shared orbit, it fired over 1.2 s after they left it in 28 of 8,000 such visits, at most a second after the last change. It's left so, to keep to one simple rule. Comparing the last half second as well stopped 27 of the 28, but delayed some followers whose circles are flattened.
 
 ## Rules that must always hold
 1. I get the choice whose dot I follow, even if I'm a little behind it and the tracker is noisy.
 2. It doesn't matter where the tracker thinks I am, or what units it uses: shifting or uniformly scaling all my positions gives the same choice.
 3. If I keep still, nothing is selected.
-4. If it's nearly a tie between two choices, neither is selected.
+4. If it's nearly a tie between two choices, neither is selected. The limits on that are for opposite dots (below) and for equal turns between close dots (README.md).
 5. Nothing that I did before a selection counts toward the next one.
 6. No two dots move so alike that following one could be taken for following the other.
 7. Once I have plainly been following another dot for a second, I don't get the one that I left, however close the orbits are.
@@ -26,6 +21,10 @@
 - A choice doesn't lead while the last second of input plainly follows another dot better than its own. "Plainly" means that the other dot, at any lag up to `max_lag`, leaves under a quarter as much of that second's motion unexplained. It takes about half a second of samples to tell. The choice's own dot may also be matched at the lag that the whole window shows, so being always a little late or early isn't taken for a change.
 - That rule can delay a follower whose circles are flattened, or whose pace swings, since a second of their input can be more like a faster or a slower dot.
 - A sample far from the rest of the window is left out of the match. While over a third of the window is like that, no choice leads.
+- "Distinct" means a distinct combination of speed, direction and starting angle. Up to four choices share a speed, two each way and on opposite sides of their circles. No two share a starting angle.
+- A negative factor isn't a uniform scaling. It turns the input by half a turn, so it can select the opposite dot.
+- Following a dot all over again is fresh evidence, with no need to look away, so a choice repeats like a key that's held down.
+- Input that's nearly halfway between two opposite dots isn't a tie, and may select the nearer one. Their motions cancel, so it traces a small copy of that dot's path.
 - There's no limit on the number of choices, and having none is allowed. A choice's motion depends on its place in the list, the number of choices and the options.
 - If `max_lag` covers more than 120 degrees at the fastest speed, no two dots share both a speed and a direction, so more than four choices take longer.
 - "Clockwise" is for a display whose y axis points down, and angles start from its positive x axis.
