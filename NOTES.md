@@ -1,16 +1,18 @@
 # Notes
 
 ## Open questions
-- **Should a second change of dots keep the first dot out too?** A second of input with a change in it may follow no one dot plainly. So a person who leaves a dot, follows another, and within 2 s changes to a third can still get the first, which rule 7 doesn't foresee. With exact input on a shared orbit, it fired over 1.2 s after they left it in 28 of 8,000 such visits, at most a second after the last change. It's left so, to keep to one simple rule. Comparing the last half second as well stopped 27 of the 28, but delayed some followers whose circles are flattened.
+- **Is it all right that an old pattern which lists every field of a `Dot` or a `Choice` needs a `..` now?** Old programs should still build, and a dot should say that it's disabled. Stet can't give both for a pattern such as `Dot { id, position, confidence }`, since it refuses one that leaves out a field. So both types gain `enabled`, which defaults to true, and shows when one is printed whole. The other way is a second pair of types, with calls of their own, which every caller would then have to choose between.
 
 ## Rules that must always hold
-1. I get the choice whose dot I follow, even if I'm a little behind it and the tracker is noisy.
+1. I get the enabled choice whose dot I follow, even if I'm a little behind it and the tracker is noisy.
 2. It doesn't matter where the tracker thinks I am, or what units it uses: shifting or uniformly scaling all my positions gives the same choice.
 3. If I keep still, nothing is selected.
 4. If it's nearly a tie between two choices, neither is selected. The limits on that are for opposite dots (below) and for equal turns between close dots (README.md).
 5. Nothing that I did before a selection counts toward the next one.
 6. No two dots move so alike that following one could be taken for following the other.
-7. Once I have plainly been following another dot for a second, I don't get the one that I left, however close the orbits are.
+7. Once I have plainly been following another dot for a second, I don't get the one that I left while I stay with the new one, however close the orbits are. Changing to a third dot starts that second again, and the first may fire within it (README.md).
+8. I never get a choice that's removed or disabled, or one that has been enabled on the menu for less than a window plus the hold.
+9. While my choice stays enabled, changes to the others never alter its dot, its confidence or when I get it, unless another is selected first.
 
 ## Other rules
 - A pause of more than 500 ms in the samples discards the evidence, and confidence shows as 0. A shorter one, such as a blink, doesn't, and counts as at most 100 ms of following.
@@ -25,6 +27,12 @@
 - A negative factor isn't a uniform scaling. It turns the input by half a turn, so it can select the opposite dot.
 - Following a dot all over again is fresh evidence, with no need to look away, so a choice repeats like a key that's held down.
 - Input that's nearly halfway between two opposite dots isn't a tie, and may select the nearer one. Their motions cancel, so it traces a small copy of that dot's path.
-- There's no limit on the number of choices, and having none is allowed. A choice's motion depends on its place in the list, the number of choices and the options.
-- If `max_lag` covers more than 120 degrees at the fastest speed, no two dots share both a speed and a direction, so more than four choices take longer.
+- There's no limit on the room, and having no choices is allowed. The motions and the window depend on the room and the options alone. The starting choices take the first motions, in order.
+- A change matches choices by id. One that stays keeps its motion, and its confidence unless it's disabled, even on a new orbit. One that's left out frees its motion, and is new if it comes back.
+- New choices take, in the list's order, the motions that have been free the longest. Those never used come first. Motions that one change frees are tied, and go by the lowest number, but two changes aren't tied even with no sample between them.
+- A list with a repeated id, a bad orbit or more choices than room is refused, and changes nothing. A disabled choice counts for all three. If a list has several faults, the reason is its first bad choice, and the room comes last.
+- Every motion in the room is a rival, whether it's enabled, disabled or free. Following one that can't be selected discards no evidence.
+- A choice that's new or enabled again has no confidence for a window, from the first sample that's taken after the change. A sample that's refused or ignored isn't taken.
+- A reset keeps the menu, its motions, and the order in which free motions are given out.
+- If `max_lag` covers more than 120 degrees at the fastest speed, no two dots share both a speed and a direction, so room for more than four choices takes longer.
 - "Clockwise" is for a display whose y axis points down, and angles start from its positive x axis.
