@@ -27,12 +27,12 @@ pub type Motion = motion.Motion
 pub type Direction = motion.Direction
 
 // A control, whose dot orbits `center`. The center and radius are in the display's units, and only
-// say where to draw.
-pub data Choice { id: Text, center: Point, radius: F64 }
+// say where to draw. A disabled choice keeps its dot, but is never selected.
+pub data Choice { id: Text, center: Point, radius: F64, enabled: Bool = true }
 
 // What to draw for a choice. The confidence grows from 0 while the dot is followed, and the choice
 // is selected when it reaches 1.
-pub data Dot { id: Text, position: Point, confidence: F64 }
+pub data Dot { id: Text, position: Point, confidence: F64, enabled: Bool = true }
 
 // Each case holds the choice's id.
 pub type BadChoice = repeated_id(Text) | bad_orbit(Text)
@@ -121,6 +121,7 @@ pub fn Selector.window(self) -> Duration { @rules.window }
 pub fn Selector.dots(self, time: Duration) -> List<Dot> {
   claim result.size == @choices.size
   claim every at, dot in result { dot.id == @choices[at].id and 0.0 <= dot.confidence <= 1.0 }
+  claim every at, dot in result { dot.enabled == @choices[at].enabled }
 
   // Confidence is the share of the hold that a choice has gained.
   claim every at, dot in result {
@@ -134,7 +135,12 @@ pub fn Selector.dots(self, time: Duration) -> List<Dot> {
   List.filled_by(@choices.size, at => {
     choice = @choices[at]
     offset = @rules.motions[at].offset_at(time).times(choice.radius)
-    Dot { id: choice.id, position: choice.center.plus(offset), confidence: @confidence(at, time) }
+    Dot {
+      id: choice.id,
+      position: choice.center.plus(offset),
+      confidence: @confidence(at, time),
+      enabled: choice.enabled,
+    }
   })
 }
 
@@ -253,6 +259,10 @@ pub fn Selector.observe(edit self, time: Duration, position: Point) -> Text? fai
   @latest_time = time
 
   var gathered = @evidence.take() else Evidence.new(time, @rules)
+  for at, choice in @choices {
+    if choice.enabled { gathered.admit(at, time + @rules.window) }
+  }
+
   if gathered.add(Sample { time, position }, @rules) is some(chosen) { return @choices[chosen].id }
   @evidence = gathered
   none

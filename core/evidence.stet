@@ -118,22 +118,42 @@ pub type Evidence {
   // Judging has accounted for the time from ready_at up to here.
   judged_to: Duration,
 
-  // How long each choice has been the clear leader.
+  // How long each motion has been the clear leader.
   pub readonly held: List<Duration>,
-}
+
+  // When leading starts to count for each motion. One with no such time is only a rival.
+  pub readonly counts_from: List<Duration?>,
+} where counts_from.size == held.size
   claim @ready_at <= @judged_to
   claim every held in @held { 0s <= held <= @judged_to - @ready_at }
+  claim every at, held in @held {
+    held == 0s or (@counts_from[at] is some(start) and held <= @judged_to - start)
+  }
 
 pub fn Evidence.new(start: Duration, rules: Rules) -> Evidence {
   ready_at = start + rules.window
-  Evidence { samples: [], ready_at, judged_to: ready_at, held: List.filled(rules.motions.size, 0s) }
+  Evidence {
+    samples: [],
+    ready_at,
+    judged_to: ready_at,
+    held: List.filled(rules.motions.size, 0s),
+    counts_from: List.filled(rules.motions.size, none),
+  }
 }
 
-// Adds a sample that's later than the others, and returns the choice that it selects.
+// Lets a motion gain from a time on, unless it has been admitted already.
+pub fn Evidence.admit(edit self, at: Size, start: Duration) {
+  require at < @held.size
+
+  if @counts_from[at] is none { @counts_from[at] = start }
+}
+
+// Adds a sample that's later than the others, and returns the motion that it selects.
 pub fn Evidence.add(edit self, sample: Sample, rules: Rules) -> Size? {
   require @held.size == rules.motions.size
 
   claim @ready_at == old @ready_at and @held.size == old @held.size
+  claim @counts_from == old @counts_from
   claim every kept in @samples {
     identical(kept, sample) or any before in old @samples { identical(kept, before) }
   }
@@ -149,7 +169,8 @@ pub fn Evidence.add(edit self, sample: Sample, rules: Rules) -> Size? {
   claim if result is not none { trace.normalize(@samples).size * 3 >= @samples.size * 2 }
 
   // Only the clear leader gains. It gains the time since the last judgment, up to 100 ms, and the
-  // others lose twice that. So does the leader, once the person is looking elsewhere.
+  // others lose twice that. So does the leader, once the person is looking elsewhere. No time
+  // counts for a motion until it has been admitted, and its wait is over.
   spec is_judged = sample.time - old @judged_to >= 40ms
   spec counted = min(sample.time - old @judged_to, 100ms)
 
@@ -159,7 +180,11 @@ pub fn Evidence.add(edit self, sample: Sample, rules: Rules) -> Size? {
     if is_judged
         and rules.is_leading(@samples, sample.time, at)
         and not looks_elsewhere(@samples, sample.time) {
-      @held[at] == if rules.keeps_following(@samples, at) { held + counted } else { held }
+      if rules.keeps_following(@samples, at) and @counts_from[at] is some(start) {
+        @held[at] == held + min(counted, max(sample.time - start, 0s))
+      } else {
+        @held[at] == held
+      }
     } else if is_judged {
       @held[at] == max(held - counted * 2, 0s)
     }
@@ -178,6 +203,10 @@ pub fn Evidence.add(edit self, sample: Sample, rules: Rules) -> Size? {
   }
 
   claim if result is not none { sample.time - @ready_at >= rules.options.hold }
+  claim if result is some(chosen) {
+    @counts_from[chosen] is some(start) and sample.time - start >= rules.options.hold
+  }
+
   claim if result is not none {
     trace.moved_from(@samples, sample.time - 400ms, sample.position)
   }
@@ -200,15 +229,18 @@ pub fn Evidence.add(edit self, sample: Sample, rules: Rules) -> Size? {
     if at != leader or has_left { held = max(held - credit * 2, 0s) }
   }
 
+  chosen = try leader
+  counts_from = try @counts_from[chosen]
+  if sample.time <= counts_from { return none }
+
   // The leader only gains while the input is moving with its dot. If the newest sample was
   // dropped as a stray, the person may have looked away.
-  chosen = try leader
   followed = rules.motions[chosen]
   if not trace.has_moved(@samples, sample.time - stopping_span) { return none }
   if shape.last()?.time != sample.time { return none }
   if not matching.keeps_pace(shape, sample.time - rules.recent_span, followed) { return none }
   if matching.has_lost_pace(shape, sample.time - stopping_span, followed) { return none }
 
-  @held[chosen] += credit
+  @held[chosen] += min(credit, sample.time - counts_from)
   if @held[chosen] >= rules.options.hold { chosen } else { none }
 }
