@@ -46,6 +46,15 @@ BadChoice is Shown {
   }
 }
 
+// This isn't a case of BadChoice, so that callers who match all of those needn't change.
+pub data TooManyChoices { count: Size, room: Size }
+
+TooManyChoices is Shown {
+  fn text(self) -> Text {
+    "there's room for {@room.with_noun("choice", "choices")}, not {@count}"
+  }
+}
+
 pub type BadSample = not_finite | out_of_order
 
 BadSample is Shown {
@@ -64,13 +73,14 @@ pub type Selector {
 
   // This is none until the first sample, and again after each selection.
   evidence: Evidence? = none,
-} where rules.motions.size == choices.size
-  claim if @evidence is some(gathered) { gathered.held.size == @choices.size }
+} where choices.size <= rules.motions.size
+  claim if @evidence is some(gathered) { gathered.held.size == @rules.motions.size }
   claim if @evidence is some(gathered) { gathered.held.all(held => held < @rules.options.hold) }
   claim if @evidence is some(gathered) {
     @latest_time is some(latest) and gathered.samples.all(kept => kept.time <= latest)
   }
 
+// Makes a selector with room for just as many choices as it starts with.
 pub fn Selector.new(choices: [Choice], settings: Options = Options {}) -> Selector fails BadChoice {
   claim if succeeds {
     identical(result.rules.options, settings) and result.evidence is none
@@ -84,12 +94,38 @@ pub fn Selector.new(choices: [Choice], settings: Options = Options {}) -> Select
     motion.are_all_unlike(result.motions(), result.window(), settings)
   }
 
-  // An id names just one choice.
+  claim if succeeds { has_distinct_ids(choices) }
+
+  check_choices(choices)
+  Selector { choices, rules: Rules.new(choices.size, settings) }
+}
+
+// Makes a selector whose motions and window are those of a menu of `room` choices, however many it
+// has. So a selection takes as long as it would if the room were full.
+pub fn Selector.with_room(choices: [Choice], room: Size, settings: Options = Options {}) -> Selector
+    fails BadChoice | TooManyChoices {
   claim if succeeds {
-    every b in 0..choices.size {
-      every a in 0..b { choices[a].id != choices[b].id }
-    }
+    identical(result.rules, Rules.new(room, settings)) and result.evidence is none
   }
+
+  claim if succeeds {
+    identical(result.choices[..], choices) and has_distinct_ids(choices)
+  }
+
+  check_choices(choices)
+  if choices.size > room { fail TooManyChoices { count: choices.size, room } }
+  Selector { choices, rules: Rules.new(room, settings) }
+}
+
+// An id names just one choice.
+spec fn has_distinct_ids(choices: [Choice]) -> Bool {
+  every b in 0..choices.size {
+    every a in 0..b { choices[a].id != choices[b].id }
+  }
+}
+
+fn check_choices(choices: [Choice]) fails BadChoice {
+  claim if succeeds { has_distinct_ids(choices) }
 
   var ids = Set<Text>()
   for choice in choices {
@@ -97,8 +133,6 @@ pub fn Selector.new(choices: [Choice], settings: Options = Options {}) -> Select
     if not has_drawable_orbit(choice) { fail :bad_orbit(choice.id) }
     ids.add(choice.id)
   }
-
-  Selector { choices, rules: Rules.new(choices.size, settings) }
 }
 
 fn has_drawable_orbit(choice: Choice) -> Bool {
@@ -111,7 +145,7 @@ fn has_drawable_orbit(choice: Choice) -> Bool {
 }
 
 // Returns the motion of each choice, in the order of the choices.
-pub fn Selector.motions(self) -> [Motion] { @rules.motions }
+pub fn Selector.motions(self) -> [Motion] { @rules.motions[..@choices.size] }
 
 // Returns how much recent input is compared with the dots' paths. The first selection, and each one
 // after it, takes at least this long plus the options' `hold`.

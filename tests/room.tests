@@ -1,0 +1,40 @@
+// A selector with spare room moves and judges like a full menu of that size.
+
+import ../pursuit { BadChoice, Options, Selector, TooManyChoices }
+import ./menus { following, listed }
+import ./visitor { Selection, menu, selections }
+
+type Spare = Int where 0 <= it <= 30
+
+test "the starting choices take the first motions of a full menu" (spare: Spare, options: Options) {
+  selector = Selector.with_room(listed("a b c"), 3 + spare, options)
+  full = menu(3 + spare, options)
+  expect selector.motions() == full.motions()[..3] and selector.window() == full.window()
+  expect selector.dots(0s).map(dot => dot.id) == ["a", "b", "c"]
+}
+
+test "a selection takes as long as it would if the room were full" {
+  (room, time) = each((2, 2.32s), (8, 2.32s), (12, 3.42s), (24, 7.48s))
+  inputs = following(room, 1, 0s, time + 1s)
+  expect selections(Selector.with_room(listed("a b"), room), inputs)
+    == [Selection { time, id: "b" }]
+  expect selections(menu(room), inputs) == [Selection { time, id: "1" }]
+}
+
+test "following a free motion selects nothing" {
+  selector = Selector.with_room(listed("a b c"), 8)
+  expect selections(selector, following(8, each(3..8), 0s, 5s)).is_empty()
+}
+
+test "starting with more choices than room is refused" {
+  expect Selector.with_room(listed(each("a b c", "a b (c)")), 2) fails TooManyChoices {
+    count: 3,
+    room: 2,
+  }
+
+  expect "{TooManyChoices { count: 3, room: 2 }}" == "there's room for 2 choices, not 3"
+}
+
+test "spare room doesn't let a bad choice in" {
+  expect Selector.with_room(listed("a b (a)"), 8) fails BadChoice.repeated_id("a")
+}
