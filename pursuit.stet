@@ -12,6 +12,7 @@ import ./core/evidence { Evidence, Rules }
 import ./core/motion
 import ./core/options
 import ./core/point
+import ./core/room { Room }
 import ./core/trace { Sample }
 
 // A pause in the input that's longer than a blink may mean that someone else is there now.
@@ -69,11 +70,16 @@ BadSample is Shown {
 pub type Selector {
   pub readonly choices: List<Choice>,
   rules: Rules,
+  room: Room,
+
+  // The motions that the room has given to the choices, as a list that `motions` can lend.
+  own_motions: List<Motion>,
   latest_time: Duration? = none,
 
   // This is none until the first sample, and again after each selection.
   evidence: Evidence? = none,
-} where choices.size <= rules.motions.size
+} where room.taken.size == choices.size and own_motions.size == choices.size
+  claim @room.size() == @rules.motions.size
   claim if @evidence is some(gathered) { gathered.held.size == @rules.motions.size }
   claim if @evidence is some(gathered) { gathered.held.all(held => held < @rules.options.hold) }
   claim if @evidence is some(gathered) {
@@ -97,7 +103,7 @@ pub fn Selector.new(choices: [Choice], settings: Options = Options {}) -> Select
   claim if succeeds { has_distinct_ids(choices) }
 
   check_choices(choices)
-  Selector { choices, rules: Rules.new(choices.size, settings) }
+  Selector.starting_with(choices, Rules.new(choices.size, settings))
 }
 
 // Makes a selector whose motions and window are those of a menu of `room` choices, however many it
@@ -114,7 +120,44 @@ pub fn Selector.with_room(choices: [Choice], room: Size, settings: Options = Opt
 
   check_choices(choices)
   if choices.size > room { fail TooManyChoices { count: choices.size, room } }
-  Selector { choices, rules: Rules.new(room, settings) }
+  Selector.starting_with(choices, Rules.new(room, settings))
+}
+
+fn Selector.starting_with(choices: [Choice], take rules: Rules) -> Selector {
+  require choices.size <= rules.motions.size
+
+  Selector {
+    choices,
+    room: Room.new(choices.size, rules.motions.size),
+    own_motions: rules.motions[..choices.size],
+    rules,
+  }
+}
+
+// Replaces the menu, matching the choices by id. One that stays keeps its motion, and its
+// confidence unless it's disabled. One that's new or enabled again gains nothing until a window
+// after the next sample. A call that fails changes nothing.
+pub fn Selector.set_choices(edit self, choices: [Choice]) fails BadChoice | TooManyChoices {
+  check_choices(choices)
+  if choices.size > @rules.motions.size {
+    fail TooManyChoices { count: choices.size, room: @rules.motions.size }
+  }
+
+  var numbers = Map<Text, Size>()
+  for at, choice in @choices { numbers[choice.id] = @room.taken[at] }
+  kept = choices.map(choice => numbers.get(choice.id))
+
+  // This can't wait for the next sample, since a choice may be back by then.
+  if edit @evidence is some(gathered) {
+    enabled = Set.of(choices.filter(choice => choice.enabled).map(choice => choice.id))
+    for at, choice in @choices {
+      if not enabled.has(choice.id) { gathered.withdraw(@room.taken[at]) }
+    }
+  }
+
+  @room.reassign(kept)
+  @own_motions = @room.taken.map(number => @rules.motions[number])
+  @choices = choices
 }
 
 // An id names just one choice.
@@ -145,7 +188,7 @@ fn has_drawable_orbit(choice: Choice) -> Bool {
 }
 
 // Returns the motion of each choice, in the order of the choices.
-pub fn Selector.motions(self) -> [Motion] { @rules.motions[..@choices.size] }
+pub fn Selector.motions(self) -> [Motion] { @own_motions }
 
 // Returns how much recent input is compared with the dots' paths. The first selection, and each one
 // after it, takes at least this long plus the options' `hold`.
@@ -168,7 +211,7 @@ pub fn Selector.dots(self, time: Duration) -> List<Dot> {
 
   List.filled_by(@choices.size, at => {
     choice = @choices[at]
-    offset = @rules.motions[at].offset_at(time).times(choice.radius)
+    offset = @own_motions[at].offset_at(time).times(choice.radius)
     Dot {
       id: choice.id,
       position: choice.center.plus(offset),
@@ -182,7 +225,7 @@ fn Selector.confidence(self, at: Size, time: Duration) -> F64 {
   require at < @choices.size
 
   if @evidence is some(gathered) and not @is_stale(time) {
-    gathered.held[at].float_seconds() / @rules.options.hold.float_seconds()
+    gathered.held[@room.taken[at]].float_seconds() / @rules.options.hold.float_seconds()
   } else {
     0.0
   }
@@ -206,7 +249,11 @@ spec fn Selector.samples(self) -> [Sample] {
 }
 
 spec fn Selector.held(self, at: Int) -> Duration {
-  if @evidence is some(gathered) { gathered.held.get(at) else 0s } else { 0s }
+  if @evidence is some(gathered) and @room.taken.get(at) is some(number) {
+    gathered.held.get(number) else 0s
+  } else {
+    0s
+  }
 }
 
 // These let proved.stet speak of a selector's private state.
@@ -268,7 +315,7 @@ pub fn Selector.observe(edit self, time: Duration, position: Point) -> Text? fai
 
   // A selection is the choice that the evidence picked, and it leaves no evidence behind.
   claim if succeeds and result is some(id) {
-    any at in 0..@choices.size { @choices[at].id == id and Evidence.add returned some(at) }
+    any at, number in @room.taken { @choices[at].id == id and Evidence.add returned some(number) }
   }
 
   claim if succeeds and result is not none { @evidence is none }
@@ -294,17 +341,22 @@ pub fn Selector.observe(edit self, time: Duration, position: Point) -> Text? fai
 
   var gathered = @evidence.take() else Evidence.new(time, @rules)
   for at, choice in @choices {
-    if choice.enabled { gathered.admit(at, time + @rules.window) }
+    if choice.enabled { gathered.admit(@room.taken[at], time + @rules.window) }
   }
 
-  if gathered.add(Sample { time, position }, @rules) is some(chosen) { return @choices[chosen].id }
+  if gathered.add(Sample { time, position }, @rules) is some(chosen) {
+    at = @room.taken.find(chosen) else panic("only a choice's motion is admitted")
+    return @choices[at].id
+  }
+
   @evidence = gathered
   none
 }
 
-// Forgets all input, as for a new visitor or a clock that has been set back.
+// Forgets all input, as for a new visitor or a clock that has been set back. The menu and its
+// motions stay.
 pub fn Selector.reset(edit self) {
-  claim identical(self, Selector { choices: old @choices, rules: old @rules })
+  claim identical(self, Selector { ..old self, latest_time: none, evidence: none })
 
   @latest_time = none
   @evidence = none

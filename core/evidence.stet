@@ -148,6 +148,14 @@ pub fn Evidence.admit(edit self, at: Size, start: Duration) {
   if @counts_from[at] is none { @counts_from[at] = start }
 }
 
+// Makes a motion just a rival again, with nothing gained.
+pub fn Evidence.withdraw(edit self, at: Size) {
+  require at < @held.size
+
+  @held[at] = 0s
+  @counts_from[at] = none
+}
+
 // Adds a sample that's later than the others, and returns the motion that it selects.
 pub fn Evidence.add(edit self, sample: Sample, rules: Rules) -> Size? {
   require @held.size == rules.motions.size

@@ -1,7 +1,7 @@
 // Menus whose choices share one orbit, for the tests of room, disabling and changes.
 
-import ../pursuit { Choice, Point, Selector }
-import ./visitor { Input, follow, menu }
+import ../pursuit { Choice, Dot, Point, Selector }
+import ./visitor { Input, Selection, follow, menu }
 
 // Returns a choice for each word. One that's in parentheses is disabled.
 pub fn listed(words: Str) -> List<Choice> {
@@ -22,4 +22,35 @@ pub fn following(room: Size, motion: Size, start: Duration, end: Duration) -> Li
 
 pub fn shows_no_confidence(selector: Selector, time: Duration) -> Bool {
   selector.dots(time).all(dot => dot.confidence == 0.0)
+}
+
+// Returns the number of each choice's motion.
+pub fn motion_numbers(selector: Selector, room: Size) -> List<Size?> {
+  full = menu(room)
+  selector.motions().map(motion => full.motions().find(motion))
+}
+
+pub data Change { time: Duration, choices: List<Choice> }
+
+pub fn change(time: Duration, words: Str) -> Change { Change { time, choices: listed(words) } }
+
+// What a sample selected, and the dots after it.
+pub data Frame { time: Duration, selected: Text?, dots: List<Dot> }
+
+// Feeds a copy of the selector, and makes each change just before its time's sample.
+pub fn play(take selector: Selector, inputs: [Input], changes: [Change]) -> List<Frame> {
+  inputs.map(input => {
+    for due in changes {
+      if due.time == input.time { selector.set_choices(due.choices) }
+    }
+
+    selected = selector.observe(input.time, input.position)
+    Frame { time: input.time, selected, dots: selector.dots(input.time) }
+  })
+}
+
+pub fn Frame.dot(self, id: Str) -> Dot? { @dots.first_where(dot => dot.id == id) }
+
+pub fn fired(frames: [Frame]) -> List<Selection> {
+  frames.filter_map(frame => frame.selected.map(id => Selection { time: frame.time, id }))
 }
