@@ -25,7 +25,7 @@ pub fn shows_no_confidence(selector: Selector, time: Duration) -> Bool {
 }
 
 // Returns the number of each choice's motion.
-pub fn motion_numbers(selector: Selector, room: Size) -> List<Size?> {
+pub fn motion_numbers(selector: Selector, room: Size) -> List<Int?> {
   full = menu(room)
   selector.motions().map(motion => full.motions().find(motion))
 }
