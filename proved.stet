@@ -60,3 +60,49 @@ pub fn next_selection(edit selector: Selector, first: Sample, rest: [Sample]) ->
 
   none
 }
+
+pub type Step = observe(Sample) | set_choices(List<Choice>) | reset
+
+// When a choice last showed some confidence, and when it was selected.
+pub data Progress { confident: Duration? = none, selected: Duration? = none }
+
+// A choice that's missing or disabled inherits nothing, whatever came before, and however the menu
+// changes afterward. This takes the steps, with no sample from before `since`, until the choice is
+// selected.
+pub fn progress_once_offered(
+  edit selector: Selector,
+  id: Str,
+  since: Duration,
+  steps: [Step],
+) -> Progress {
+  proved require not selector.offers(id)
+
+  spec wait_end = since + (old selector).window()
+  claim if result.confident is some(time) { time > wait_end }
+  claim if result.selected is some(time) {
+    time - wait_end >= selector.hold() and selector.offers(id)
+  }
+
+  var confident: Duration? = none
+  for step in steps {
+    invariant selector.waits_until(id, wait_end) and wait_end == since + selector.window()
+    invariant if confident is some(time) { time > wait_end }
+
+    match step {
+      :observe(sample) => {
+        if sample.time < since { continue }
+        selected = selector.observe(sample.time, sample.position) catch _ { continue }
+        if selected is some(chosen) and chosen == id {
+          return Progress { confident, selected: sample.time }
+        }
+
+        dots = selector.dots(sample.time)
+        if dots.any(dot => dot.id == id and dot.confidence != 0.0) { confident = sample.time }
+      }
+      :set_choices(choices) => selector.set_choices(choices) catch _ { continue }
+      :reset => selector.reset()
+    }
+  }
+
+  Progress { confident }
+}

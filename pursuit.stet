@@ -79,11 +79,24 @@ pub type Selector {
   // This is none until the first sample, and again after each selection.
   evidence: Evidence? = none,
 } where room.taken.size == choices.size and own_motions.size == choices.size
+  claim has_distinct_ids(@choices)
   claim @room.size() == @rules.motions.size
+  claim motion.are_all_unlike(@rules.motions, @rules.window, @rules.options)
+  claim every at, number in @room.taken { identical(@own_motions[at], @rules.motions[number]) }
   claim if @evidence is some(gathered) { gathered.held.size == @rules.motions.size }
   claim if @evidence is some(gathered) { gathered.held.all(held => held < @rules.options.hold) }
   claim if @evidence is some(gathered) {
     @latest_time is some(latest) and gathered.samples.all(kept => kept.time <= latest)
+  }
+  claim if @evidence is some(gathered) {
+    @latest_time is some(latest) and gathered.judged_to <= max(gathered.ready_at, latest)
+  }
+
+  // Only the motion of an enabled choice can gain.
+  claim if @evidence is some(gathered) {
+    every number, start in gathered.counts_from {
+      start is none or any at, own in @room.taken { own == number and @choices[at].enabled }
+    }
   }
 
 // Makes a selector with room for just as many choices as it starts with.
@@ -100,7 +113,7 @@ pub fn Selector.new(choices: [Choice], settings: Options = Options {}) -> Select
     motion.are_all_unlike(result.motions(), result.window(), settings)
   }
 
-  claim if succeeds { has_distinct_ids(choices) }
+  claim succeeds == are_valid(choices)
 
   check_choices(choices)
   Selector.starting_with(choices, Rules.new(choices.size, settings))
@@ -114,9 +127,12 @@ pub fn Selector.with_room(choices: [Choice], room: Size, settings: Options = Opt
     identical(result.rules, Rules.new(room, settings)) and result.evidence is none
   }
 
+  claim if succeeds { identical(result.choices[..], choices) }
   claim if succeeds {
-    identical(result.choices[..], choices) and has_distinct_ids(choices)
+    identical(result.motions(), result.rules.motions[..choices.size])
   }
+
+  claim succeeds == (are_valid(choices) and choices.size <= room)
 
   check_choices(choices)
   if choices.size > room { fail TooManyChoices { count: choices.size, room } }
@@ -125,6 +141,8 @@ pub fn Selector.with_room(choices: [Choice], room: Size, settings: Options = Opt
 
 fn Selector.starting_with(choices: [Choice], take rules: Rules) -> Selector {
   require choices.size <= rules.motions.size
+  proved require has_distinct_ids(choices)
+  proved require motion.are_all_unlike(rules.motions, rules.window, rules.options)
 
   Selector {
     choices,
@@ -138,26 +156,77 @@ fn Selector.starting_with(choices: [Choice], take rules: Rules) -> Selector {
 // confidence unless it's disabled. One that's new or enabled again gains nothing until a window
 // after the next sample. A call that fails changes nothing.
 pub fn Selector.set_choices(edit self, choices: [Choice]) fails BadChoice | TooManyChoices {
+  claim succeeds == (are_valid(choices) and choices.size <= @rules.motions.size)
+  claim if succeeds { identical(@choices[..], choices) } else { identical(self, old self) }
+
+  // A change leaves the input alone, and all that it's judged by.
+  claim identical(@rules, old @rules) and @latest_time == old @latest_time
+  claim identical(@samples(), (old self).samples()) and @ready_at() == (old self).ready_at()
+  claim @judged_to() == (old self).judged_to()
+
+  // A choice that stays keeps its motion. If it's enabled, it keeps what it has gained, and any
+  // wait.
+  claim every at, choice in @choices {
+    every was, former in old @choices {
+      if choice.id == former.id {
+        @room.taken[at] == (old @room.taken)[was]
+          and identical(@motions()[at], (old self).motions()[was])
+          and if choice.enabled {
+            @held(at) == (old self).held(was) and @counts_from(at) == (old self).counts_from(was)
+          }
+      }
+    }
+  }
+
+  // Any other has nothing.
+  claim every at, choice in @choices {
+    if not (choice.enabled and (old self).offers(choice.id)) {
+      @held(at) == 0s and @counts_from(at) is none
+    }
+  }
+
   check_choices(choices)
   if choices.size > @rules.motions.size {
     fail TooManyChoices { count: choices.size, room: @rules.motions.size }
   }
 
-  var numbers = Map<Text, Size>()
-  for at, choice in @choices { numbers[choice.id] = @room.taken[at] }
-  kept = choices.map(choice => numbers.get(choice.id))
+  kept = @kept_motions(choices)
 
   // This can't wait for the next sample, since a choice may be back by then.
-  if edit @evidence is some(gathered) {
-    enabled = Set.of(choices.filter(choice => choice.enabled).map(choice => choice.id))
-    for at, choice in @choices {
-      if not enabled.has(choice.id) { gathered.withdraw(@room.taken[at]) }
-    }
-  }
+  going_on = List.filled_by(kept.size, at => if choices[at].enabled { kept[at] } else { none })
+  if edit @evidence is some(gathered) { gathered.withdraw_all_but(going_on) }
 
   @room.reassign(kept)
   @own_motions = @room.taken.map(number => @rules.motions[number])
   @choices = choices
+}
+
+// Returns the number of the motion that each of these has now, which is none for a new choice.
+fn Selector.kept_motions(self, choices: [Choice]) -> List<Size?> {
+  claim result.size == choices.size
+  claim every at, choice in choices {
+    every was, former in @choices {
+      if choice.id == former.id { result[at] == @room.taken[was] }
+    }
+  }
+
+  claim every at, own in result {
+    if own is some(number) {
+      any was, former in @choices { former.id == choices[at].id and @room.taken[was] == number }
+    }
+  }
+
+  var numbers = Map<Text, Size>()
+  for at, choice in @choices {
+    invariant every was in 0..at { numbers.get(@choices[was].id) == @room.taken[was] }
+    invariant every id, _ in numbers {
+      any was in 0..at { @choices[was].id == id }
+    }
+
+    numbers[choice.id] = @room.taken[at]
+  }
+
+  choices.map(choice => numbers.get(choice.id))
 }
 
 // An id names just one choice.
@@ -167,11 +236,19 @@ spec fn has_distinct_ids(choices: [Choice]) -> Bool {
   }
 }
 
+spec fn are_valid(choices: [Choice]) -> Bool {
+  has_distinct_ids(choices) and every choice in choices { has_drawable_orbit(choice) }
+}
+
 fn check_choices(choices: [Choice]) fails BadChoice {
-  claim if succeeds { has_distinct_ids(choices) }
+  claim succeeds == are_valid(choices)
 
   var ids = Set<Text>()
-  for choice in choices {
+  for at, choice in choices {
+    invariant every id in ids {
+      any before in 0..at { choices[before].id == id }
+    }
+
     if ids.has(choice.id) { fail :repeated_id(choice.id) }
     if not has_drawable_orbit(choice) { fail :bad_orbit(choice.id) }
     ids.add(choice.id)
@@ -188,7 +265,21 @@ fn has_drawable_orbit(choice: Choice) -> Bool {
 }
 
 // Returns the motion of each choice, in the order of the choices.
-pub fn Selector.motions(self) -> [Motion] { @own_motions }
+pub fn Selector.motions(self) -> [Motion] {
+  claim result.size == @choices.size
+
+  // No two are alike, however the menu has changed. It makes no difference which comes first, but
+  // the prover doesn't know that of floats.
+  claim @rules.motions.size > 1_000_000 or every b in 0..result.size {
+    every a in 0..b {
+      motion.are_unlike(result[a], result[b], @window(), @rules.options)
+        or motion.are_unlike(result[b], result[a], @window(), @rules.options)
+    }
+  }
+
+  prove @room.taken.all_distinct(number => number)
+  @own_motions
+}
 
 // Returns how much recent input is compared with the dots' paths. The first selection, and each one
 // after it, takes at least this long plus the options' `hold`.
@@ -199,6 +290,7 @@ pub fn Selector.dots(self, time: Duration) -> List<Dot> {
   claim result.size == @choices.size
   claim every at, dot in result { dot.id == @choices[at].id and 0.0 <= dot.confidence <= 1.0 }
   claim every at, dot in result { dot.enabled == @choices[at].enabled }
+  claim every dot in result { dot.enabled or dot.confidence == 0.0 }
 
   // Confidence is the share of the hold that a choice has gained.
   claim every at, dot in result {
@@ -244,6 +336,10 @@ spec fn Selector.ready_at(self) -> Duration? {
   if @evidence is some(gathered) { gathered.ready_at } else { none }
 }
 
+spec fn Selector.judged_to(self) -> Duration? {
+  if @evidence is some(gathered) { gathered.judged_to } else { none }
+}
+
 spec fn Selector.samples(self) -> [Sample] {
   if @evidence is some(gathered) { gathered.samples } else { [] }
 }
@@ -256,7 +352,26 @@ spec fn Selector.held(self, at: Int) -> Duration {
   }
 }
 
+spec fn Selector.counts_from(self, at: Int) -> Duration? {
+  if @evidence is some(gathered) and @room.taken.get(at) is some(number) {
+    gathered.counts_from.get(number) else none
+  } else {
+    none
+  }
+}
+
 // These let proved.stet speak of a selector's private state.
+internal spec fn Selector.offers(self, id: Str) -> Bool {
+  any choice in @choices { choice.id == id and choice.enabled }
+}
+
+// Says that nothing before a time counts toward a choice.
+internal spec fn Selector.waits_until(self, id: Str, time: Duration) -> Bool {
+  every at, choice in @choices {
+    if choice.id == id and @counts_from(at) is some(start) { start >= time }
+  }
+}
+
 internal spec fn Selector.has_only_seen(self, position: Point) -> Bool {
   every kept in @samples() { identical(kept.position, position) }
 }
@@ -287,6 +402,23 @@ pub fn Selector.observe(edit self, time: Duration, position: Point) -> Text? fai
   claim if old @latest_time == time { identical(self, old self) }
   claim if succeeds { @latest_time == time }
   claim identical(@choices, old @choices) and identical(@rules, old @rules)
+  claim identical(@room, old @room) and identical(@own_motions, old @own_motions)
+
+  // A choice's wait ends a window after the first sample that's taken while it's enabled.
+  claim every at in 0..@choices.size {
+    if @counts_from(at) is some(start) {
+      start == time + @rules.window or (old self).counts_from(at) == start
+    }
+  }
+
+  // Only an enabled choice is selected, and no sooner than a hold after its wait.
+  claim if succeeds and result is some(id) {
+    any at, choice in @choices {
+      choice.id == id
+        and choice.enabled
+        and time - ((old self).counts_from(at) else time + @rules.window) >= @hold()
+    }
+  }
 
   // A sample that's accepted goes into the evidence just as it was given.
   claim if succeeds and result is none and old @latest_time != time {

@@ -29,6 +29,7 @@ pub data Rules { motions: List<Motion>, window: Duration, recent_span: Duration,
   where window > 0s
 
 pub fn Rules.new(count: Size, options: Options) -> Rules {
+  claim result.motions.size == count
   claim result.recent_span == motion.recent_span(options)
   claim motion.are_all_unlike(result.motions, result.window, options) by {
     motion.all_are_unlike(count, options, result.window)
@@ -116,7 +117,7 @@ pub type Evidence {
   pub readonly ready_at: Duration,
 
   // Judging has accounted for the time from ready_at up to here.
-  judged_to: Duration,
+  pub readonly judged_to: Duration,
 
   // How long each motion has been the clear leader.
   pub readonly held: List<Duration>,
@@ -148,12 +149,25 @@ pub fn Evidence.admit(edit self, at: Size, start: Duration) {
   if @counts_from[at] is none { @counts_from[at] = start }
 }
 
-// Makes a motion just a rival again, with nothing gained.
-pub fn Evidence.withdraw(edit self, at: Size) {
-  require at < @held.size
+// Makes every motion that isn't listed just a rival again, with nothing gained.
+pub fn Evidence.withdraw_all_but(edit self, listed: [Size?]) {
+  claim identical(self, Evidence { ..old self, held: @held, counts_from: @counts_from })
+  claim @held.size == old @held.size
+  claim every at in 0..@held.size {
+    if listed.has(at) {
+      @held[at] == (old @held)[at] and @counts_from[at] == (old @counts_from)[at]
+    } else {
+      @held[at] == 0s and @counts_from[at] is none
+    }
+  }
 
-  @held[at] = 0s
-  @counts_from[at] = none
+  staying = Set.of(listed)
+  for at in 0..@held.size {
+    if not staying.has(at) {
+      @held[at] = 0s
+      @counts_from[at] = none
+    }
+  }
 }
 
 // Adds a sample that's later than the others, and returns the motion that it selects.
