@@ -277,7 +277,6 @@ pub fn Selector.motions(self) -> [Motion] {
     }
   }
 
-  prove @room.taken.all_distinct(number => number)
   @own_motions
 }
 

@@ -10,7 +10,6 @@ proof fn none_is_lost(kept: [Size?], taken: [Size]) {
     stay.count_of(n) + taken.filter(number => not stay.has(number)).count_of(n) == taken.count_of(n)
   } by {
     is_kept_once(kept, taken, n)
-    is_taken_once(taken, n)
   }
 }
 
@@ -20,12 +19,4 @@ proof fn is_kept_once(kept: [Size?], taken: [Size], n: Size) {
   claim kept.filter_map(number => number).count_of(n) == if kept.has(n) { 1 } else { 0 }
 
   if kept.size > 0 { is_kept_once(kept[..kept.size - 1], taken, n) }
-}
-
-proof fn is_taken_once(taken: [Size], n: Size) {
-  require taken.all_distinct(number => number)
-
-  claim taken.count_of(n) <= 1
-
-  if taken.size > 0 { is_taken_once(taken[..taken.size - 1], n) }
 }
