@@ -404,9 +404,15 @@ pub fn Selector.observe(edit self, time: Duration, position: Point) -> Text? fai
   claim identical(@room, old @room) and identical(@own_motions, old @own_motions)
 
   // A choice's wait ends a window after the first sample that's taken while it's enabled.
-  claim every at in 0..@choices.size {
-    if @counts_from(at) is some(start) {
-      start == time + @rules.window or (old self).counts_from(at) == start
+  claim if succeeds and result is none and old @latest_time != time {
+    every at, choice in @choices {
+      if (old self).counts_from(at) is some(start) and not (old self).has_paused(time) {
+        @counts_from(at) == start
+      } else if choice.enabled {
+        @counts_from(at) == time + @rules.window
+      } else {
+        @counts_from(at) is none
+      }
     }
   }
 
@@ -471,10 +477,7 @@ pub fn Selector.observe(edit self, time: Duration, position: Point) -> Text? fai
   @latest_time = time
 
   var gathered = @evidence.take() else Evidence.new(time, @rules)
-  for at, choice in @choices {
-    if choice.enabled { gathered.admit(@room.taken[at], time + @rules.window) }
-  }
-
+  @admit_enabled(edit gathered, time + @rules.window)
   if gathered.add(Sample { time, position }, @rules) is some(chosen) {
     at = @room.taken.find(chosen) else panic("only a choice's motion is admitted")
     return @choices[at].id
@@ -482,6 +485,38 @@ pub fn Selector.observe(edit self, time: Duration, position: Point) -> Text? fai
 
   @evidence = gathered
   none
+}
+
+// Lets each enabled choice gain from a time on, unless it has been admitted already.
+fn Selector.admit_enabled(self, edit gathered: Evidence, start: Duration) {
+  require gathered.held.size == @rules.motions.size
+
+  spec before = old gathered.counts_from
+  claim every at, number in @room.taken {
+    gathered.counts_from[number]
+      == if @choices[at].enabled and before[number] is none { start } else { before[number] }
+  }
+
+  claim every number in 0..before.size {
+    @room.taken.has(number) or gathered.counts_from[number] == before[number]
+  }
+
+  for at, choice in @choices {
+    invariant every other, number in @room.taken {
+      gathered.counts_from[number]
+        == if other < at and @choices[other].enabled and before[number] is none {
+          start
+        } else {
+          before[number]
+        }
+    }
+
+    invariant every number in 0..before.size {
+      @room.taken.has(number) or gathered.counts_from[number] == before[number]
+    }
+
+    if choice.enabled { gathered.admit(@room.taken[at], start) }
+  }
 }
 
 // Forgets all input, as for a new visitor or a clock that has been set back. The menu and its

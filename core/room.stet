@@ -45,46 +45,49 @@ pub fn Room.reassign(edit self, kept: [Size?]) {
 
   spec stay = kept.filter_map(number => number)
   spec freed = @taken.filter(number => not stay.has(number))
-  prove @taken.filter(number => not staying.has(number)) == freed by {
-    filter_same(@taken, number => not staying.has(number), number => not stay.has(number))
+  proof filter_same(@taken, number => not staying.has(number), number => not stay.has(number))
+  prove is_permutation(queue[@free.size..], freed)
+  proof queue_has_the_rest(self, kept, queue)
+
+  (taken, given) = fill_gaps(kept, queue)
+  proof is_still_a_room(self, stay, queue, taken, given)
+  self = Room { taken, free: queue[given..] }
+}
+
+// Fills the gaps in `kept` from the front of the queue. Also returns how many that took.
+fn fill_gaps(kept: [Size?], queue: [Size]) -> (List<Size>, Size) {
+  spec stay = kept.filter_map(number => number)
+  proved require kept.size <= stay.size + queue.size
+
+  claim result.0.size == kept.size and result.1 <= queue.size
+  claim is_permutation(result.0, stay + queue[..result.1])
+  claim every at, own in kept {
+    if own is some(number) { result.0[at] == number }
   }
 
-  prove @taken.all_distinct(number => number)
-  proof none_is_lost(kept, @taken)
-  prove is_permutation(queue[@free.size..], freed)
-  prove every n: Size { queue.count_of(n) == @free.count_of(n) + freed.count_of(n) }
-  prove is_permutation(stay + queue, @taken + @free)
-  proof permutation_size(stay + queue, @taken + @free)
-
-  var taken = List<Size>(), given = 0
+  var filled = List<Size>(), given = 0
   for at, own in kept {
-    invariant taken.size == at and 0 <= given <= queue.size
-    invariant given + kept[..at].filter_map(number => number).size == at
+    spec done = kept[..at].filter_map(number => number)
+
+    invariant filled.size == at and 0 <= given <= queue.size and given + done.size == at
     invariant every n: Size {
-      taken.count_of(n)
-        == kept[..at].filter_map(number => number).count_of(n) + queue[..given].count_of(n)
+      filled.count_of(n) == done.count_of(n) + queue[..given].count_of(n)
     }
 
     invariant every before in 0..at {
-      if kept[before] is some(number) { taken[before] == number }
+      if kept[before] is some(number) { filled[before] == number }
     }
 
     if own is some(number) {
-      taken.push(number)
+      filled.push(number)
     } else {
-      prove stay
-        == kept[..at].filter_map(number => number) + kept[at + 1..].filter_map(number => number)
-      taken.push(queue[given])
+      prove stay == done + kept[at + 1..].filter_map(number => number)
+      filled.push(queue[given])
       given += 1
     }
   }
 
-  spec all = taken + queue[given..]
-  prove is_permutation(all, @taken + @free)
-  proof permutation_size(all, @taken + @free)
-  proof permutation_has_same_items(all, @taken + @free)
-  proof permutation_distinct(all, @taken + @free, number => number)
-  self = Room { taken, free: queue[given..] }
+  (filled, given)
 }
 
 // Says that the motions that are kept were taken, and that none is kept twice.

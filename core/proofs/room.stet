@@ -2,6 +2,45 @@
 
 part of room
 
+// The motions that stay and those in the queue are all of the room's.
+proof fn queue_has_the_rest(before: Room, kept: [Size?], queue: [Size]) {
+  spec stay = kept.filter_map(number => number)
+  spec freed = before.taken.filter(number => not stay.has(number))
+
+  require are_some_of(kept, before.taken), before.free.is_prefix_of(queue)
+  require is_permutation(queue[before.free.size..], freed)
+
+  claim is_permutation(stay + queue, before.taken + before.free)
+  claim stay.size + queue.size == before.taken.size + before.free.size
+
+  prove before.taken.all_distinct(number => number)
+  none_is_lost(kept, before.taken)
+  prove queue == before.free + queue[before.free.size..]
+  prove every n: Size {
+    queue.count_of(n) == before.free.count_of(n) + freed.count_of(n)
+  }
+
+  prove is_permutation(stay + queue, before.taken + before.free)
+  permutation_size(stay + queue, before.taken + before.free)
+}
+
+// Giving out the front of the queue only reorders them.
+proof fn is_still_a_room(before: Room, stay: [Size], queue: [Size], taken: [Size], given: Size) {
+  spec all = before.taken + before.free
+
+  require is_permutation(stay + queue, all), given <= queue.size
+  require is_permutation(taken, stay + queue[..given])
+
+  spec after = taken + queue[given..]
+  claim after.size == all.size and after.all_distinct(number => number)
+  claim every number in after { number < after.size }
+
+  prove is_permutation(after, all)
+  permutation_size(after, all)
+  permutation_has_same_items(after, all)
+  permutation_distinct(after, all, number => number)
+}
+
 proof fn none_is_lost(kept: [Size?], taken: [Size]) {
   require are_some_of(kept, taken), taken.all_distinct(number => number)
 
