@@ -1,5 +1,6 @@
-// Measures accuracy and speed on simulated people. Every orbit has a radius of 1.
+// Measures accuracy and speed on simulated people. Every orbit starts with a radius of 1.
 
+import math { tau }
 import random
 import ../pursuit { Choice, Options, Point, Selector }
 
@@ -97,6 +98,63 @@ fn report_stopping(rate: Int) {
   Console.print("stopping at {rate} Hz: {fired} still selected, up to {latest.ms()} ms later")
 }
 
+// Follows one dot with the eyes for up to 30 seconds. Its choice moves by a distance and grows by a
+// factor at some moment before it would have been selected, and then back and forth every `period`.
+fn report_moving(count: Size, distance: F64, growth: F64 = 1.0, period: Duration = 1h) {
+  var rng = random.new(1), times = List<Duration>(), wrong = 0
+  for round in 0..trials * 5 {
+    before = menu(count)
+    at = round % count
+    angle = tau * rng.float()
+    var choices = copy before.choices
+    choices[at].center = Point { x: angle.cos(), y: angle.sin() }.times(distance)
+    choices[at].radius = growth
+
+    var selector = copy before, after = copy before
+    after.set_choices(choices)
+    start = 1ms * rng.below(60_000)
+    first_move = min(period, before.window() + 700ms) * rng.below(1000) / 1000
+    for step in 0..1800 {
+      elapsed = 1s * step / 60
+      has_moved = is_away(elapsed - first_move, period)
+      selector.set_choices(if has_moved { after.choices } else { before.choices })
+
+      seen = if is_away(elapsed - 100ms - first_move, period) { after } else { before }
+      position = seen.dots(start + elapsed - 100ms)[at].position.plus(jitter(edit rng, 0.2))
+      id = selector.observe(start + elapsed, position) else continue
+      if id == "{at}" { times.push(elapsed) } else { wrong += 1 }
+      break
+    }
+  }
+
+  times.sort()
+  median = if times.get(times.size / 2) is some(time) { "{time.ms()} ms" } else { "none" }
+  longest = if times.last() is some(time) { "{time.ms()} ms" } else { "none" }
+  Console.print(
+    "one of {count} choices moves by {distance} and grows by {growth}, every {period}: {times.size} right and {wrong} wrong, median {median}, longest {longest}"
+  )
+}
+
+fn is_away(since_first_move: Duration, period: Duration) -> Bool {
+  since_first_move >= 0s and since_first_move / period % 2 == 0
+}
+
+// Feeds an hour of jitter at 60 Hz to four choices, and may give their list again on every frame.
+fn report_room(room: Size, is_given_again: Bool = false) {
+  choices = copy menu(4).choices
+  var selector = Selector.with_room(choices, room), rng = random.new(1)
+  started = Clock.monotonic()
+  for step in 0..3600 * 60 {
+    if is_given_again { selector.set_choices(choices) }
+    _ = selector.observe(1s * step / 60, jitter(edit rng, 1.0))
+  }
+
+  spent = Clock.monotonic() - started
+  Console.print(
+    "an hour with room for {room}, list given again {is_given_again}: window {selector.window().ms()} ms, in {spent.ms()} ms"
+  )
+}
+
 // Feeds an hour of input that follows no dot.
 fn report_idle(name: Str, count: Size, rate: Int, next_position: fn() -> Point) {
   var selector = menu(count), fired = 0
@@ -124,6 +182,15 @@ fn main() {
   }
 
   for rate in [60, 30, 10] { report_stopping(rate) }
+
+  for count in [8, 24] {
+    for distance in [0.5, 1.0, 3.0, 10.0] { report_moving(count, distance) }
+    report_moving(count, 0.0, growth: 2.0)
+  }
+
+  for distance in [1.0, 3.0, 10.0] { report_moving(8, distance, period: 2s) }
+  for room in [4, 8, 12, 16, 24] { report_room(room) }
+  report_room(8, is_given_again: true)
 
   var rng = random.new(1)
   report_idle("jitter", 8, 10, () => jitter(edit rng, 1.0))
