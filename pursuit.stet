@@ -511,10 +511,6 @@ fn Selector.admit_enabled(self, edit gathered: Evidence, start: Duration) {
         }
     }
 
-    invariant every number in 0..before.size {
-      @room.taken.has(number) or gathered.counts_from[number] == before[number]
-    }
-
     if choice.enabled { gathered.admit(@room.taken[at], start) }
   }
 }

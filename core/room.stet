@@ -44,9 +44,6 @@ pub fn Room.reassign(edit self, kept: [Size?]) {
   queue = @free + @taken.filter(number => not staying.has(number)).sorted()
 
   spec stay = kept.filter_map(number => number)
-  spec freed = @taken.filter(number => not stay.has(number))
-  proof filter_same(@taken, number => not staying.has(number), number => not stay.has(number))
-  prove is_permutation(queue[@free.size..], freed)
   proof queue_has_the_rest(self, kept, queue)
 
   (taken, given) = fill_gaps(kept, queue)

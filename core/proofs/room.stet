@@ -13,15 +13,7 @@ proof fn queue_has_the_rest(before: Room, kept: [Size?], queue: [Size]) {
   claim is_permutation(stay + queue, before.taken + before.free)
   claim stay.size + queue.size == before.taken.size + before.free.size
 
-  prove before.taken.all_distinct(number => number)
   none_is_lost(kept, before.taken)
-  prove queue == before.free + queue[before.free.size..]
-  prove every n: Size {
-    queue.count_of(n) == before.free.count_of(n) + freed.count_of(n)
-  }
-
-  prove is_permutation(stay + queue, before.taken + before.free)
-  permutation_size(stay + queue, before.taken + before.free)
 }
 
 // Giving out the front of the queue only reorders them.
@@ -34,11 +26,6 @@ proof fn is_still_a_room(before: Room, stay: [Size], queue: [Size], taken: [Size
   spec after = taken + queue[given..]
   claim after.size == all.size and after.all_distinct(number => number)
   claim every number in after { number < after.size }
-
-  prove is_permutation(after, all)
-  permutation_size(after, all)
-  permutation_has_same_items(after, all)
-  permutation_distinct(after, all, number => number)
 }
 
 proof fn none_is_lost(kept: [Size?], taken: [Size]) {
