@@ -479,6 +479,8 @@ pub fn Selector.observe(edit self, time: Duration, position: Point) -> Text? fai
   var gathered = @evidence.take() else Evidence.new(time, @rules)
   @admit_enabled(edit gathered, time + @rules.window)
   if gathered.add(Sample { time, position }, @rules) is some(chosen) {
+    // This rules out the panic below.
+    prove @room.taken.has(chosen)
     at = @room.taken.find(chosen) else panic("only a choice's motion is admitted")
     return @choices[at].id
   }
