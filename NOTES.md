@@ -2,9 +2,10 @@
 
 ## Open questions
 - **Is it all right that an old pattern which lists every field of a `Dot` or a `Choice` needs a `..` now?** Old programs should still build, and a dot should say that it's disabled. Stet can't give both for a pattern such as `Dot { id, position, confidence }`, since it refuses one that leaves out a field. So both types gain `enabled`, which defaults to true, and shows when one is printed whole. The other way is a second pair of types, with calls of their own, which every caller would then have to choose between.
+- **Is it enough to warn of a choice that keeps moving?** The ticket lets eyes that jump with a choice take longer. But if it jumps about 3 radii every 2 s, which is sooner than a window plus the hold, about half of them hadn't got it after 30 s, which strains rule 1. None got a wrong one. A jump can't simply be subtracted, since the tracker's units are unknown and a hand needn't jump at all. So README.md advises letting a choice rest between moves.
 
 ## Rules that must always hold
-1. I get the enabled choice whose dot I follow, even if I'm a little behind it and the tracker is noisy.
+1. I get the enabled choice whose dot I follow, even if I'm a little behind it and the tracker is noisy. If my eyes jump with it to a new orbit, that can take longer (README.md).
 2. It doesn't matter where the tracker thinks I am, or what units it uses: shifting or uniformly scaling all my positions gives the same choice.
 3. If I keep still, nothing is selected.
 4. If it's nearly a tie between two choices, neither is selected. The limits on that are for opposite dots (below) and for equal turns between close dots (README.md).
@@ -28,11 +29,9 @@
 - Following a dot all over again is fresh evidence, with no need to look away, so a choice repeats like a key that's held down.
 - Input that's nearly halfway between two opposite dots isn't a tie, and may select the nearer one. Their motions cancel, so it traces a small copy of that dot's path.
 - There's no limit on the room, and having no choices is allowed. The motions and the window depend on the room and the options alone. The starting choices take the first motions, in order.
-- A change matches choices by id. One that stays keeps its motion, and its confidence unless it's disabled, even on a new orbit. One that's left out frees its motion, and is new if it comes back.
-- New choices take, in the list's order, the motions that have been free the longest. Those never used come first. Motions that one change frees are tied, and go by the lowest number, but two changes aren't tied even with no sample between them.
-- A list with a repeated id, a bad orbit or more choices than room is refused, and changes nothing. A disabled choice counts for all three. If a list has several faults, the reason is its first bad choice, and the room comes last.
-- Every motion in the room is a rival, whether it's enabled, disabled or free. Following one that can't be selected discards no evidence.
-- A choice that's new or enabled again has no confidence for a window, from the first sample that's taken after the change. A sample that's refused or ignored isn't taken.
-- A reset keeps the menu, its motions, and the order in which free motions are given out.
+- New choices take free motions in the list's order, and those never used come first. Motions that one change frees are tied, and go by the lowest number, but two changes aren't tied even with no sample between them.
+- A disabled choice takes up room, and needs its own id and a good orbit. If a list has several faults, the reason is its first bad choice, and the room comes last.
+- A sample that's refused or ignored doesn't start the wait of a choice that's new or enabled again.
+- A reset keeps the order in which free motions are given out.
 - If `max_lag` covers more than 120 degrees at the fastest speed, no two dots share both a speed and a direction, so room for more than four choices takes longer.
 - "Clockwise" is for a display whose y axis points down, and angles start from its positive x axis.
