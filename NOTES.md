@@ -1,19 +1,19 @@
 # Notes
 
 ## Open questions
-- **Is it all right that an old pattern which lists every field of a `Dot` or a `Choice` needs a `..` now?** Old programs should still build, and a dot should say that it's disabled. Stet can't give both for a pattern such as `Dot { id, position, confidence }`, since it refuses one that leaves out a field. So both types gain `enabled`, which defaults to true, and shows when one is printed whole. The other way is a second pair of types, with calls of their own, which every caller would then have to choose between.
-- **Is it enough to warn of a choice that keeps moving?** The ticket lets eyes that jump with a choice take longer. But if it jumps about 3 radii every 2 s, which is sooner than a window plus the hold, about half of them hadn't got it after 30 s, which strains rule 1. None got a wrong one. A jump can't simply be subtracted, since the tracker's units are unknown and a hand needn't jump at all. So README.md advises letting a choice rest between moves.
+- **Is it right to refuse a list when no free motion goes the way that a choice asks?** The ticket doesn't say. About half of a room's motions go each way, so two choices that both ask for clockwise don't fit in room for 2, and nor does one that asks for counterclockwise in room for 1. Giving it another motion would break rule 10, and taking one from a choice that stays would break rule 9, or the ticket's word that it keeps its motion. So the list is refused with the choice's id, and nothing changes. `Selector.new` could instead add room until its list fits, but then asking could silently slow every selection.
 
 ## Rules that must always hold
-1. I get the enabled choice whose dot I follow, even if I'm a little behind it and the tracker is noisy. If my eyes jump with it to a new orbit, that can take longer (README.md).
+1. I get the enabled choice whose dot I follow, even if I'm a little behind it and the tracker is noisy. If my eyes jump with it to a new orbit, that can take longer, and if it keeps jumping or scrolls, I may not get it (README.md).
 2. It doesn't matter where the tracker thinks I am, or what units it uses: shifting or uniformly scaling all my positions gives the same choice.
 3. If I keep still, nothing is selected.
 4. If it's nearly a tie between two choices, neither is selected. The limits on that are for opposite dots (below) and for equal turns between close dots (README.md).
 5. Nothing that I did before a selection counts toward the next one.
 6. No two dots move so alike that following one could be taken for following the other.
 7. Once I have plainly been following another dot for a second, I don't get the one that I left while I stay with the new one, however close the orbits are. Changing to a third dot starts that second again, and the first may fire within it (README.md).
-8. I never get a choice that's removed or disabled, or one that has been enabled on the menu for less than a window plus the hold.
+8. I never get a choice that's removed or disabled, or one that has been enabled on the menu for less than a window plus the hold. One that has turned around counts as new.
 9. While my choice stays enabled, changes to the others never alter its dot, its confidence or when I get it, unless another is selected first.
+10. A dot never goes against the direction that its choice asks for.
 
 ## Other rules
 - A pause of more than 500 ms in the samples discards the evidence, and confidence shows as 0. A shorter one, such as a blink, doesn't, and counts as at most 100 ms of following.
@@ -28,9 +28,11 @@
 - A negative factor isn't a uniform scaling. It turns the input by half a turn, so it can select the opposite dot.
 - Following a dot all over again is fresh evidence, with no need to look away, so a choice repeats like a key that's held down.
 - Input that's nearly halfway between two opposite dots isn't a tie, and may select the nearer one. Their motions cancel, so it traces a small copy of that dot's path.
-- There's no limit on the room, and having no choices is allowed. The motions and the window depend on the room and the options alone. The starting choices take the first motions, in order.
-- New choices take free motions in the list's order, and those never used come first. Motions that one change frees are tied, and go by the lowest number, but two changes aren't tied even with no sample between them.
-- A disabled choice takes up room, and needs its own id and a good orbit. If a list has several faults, the reason is its first bad choice, and the room comes last.
+- There's no limit on the room, and having no choices is allowed. The motions and the window depend on the room and the options alone.
+- New choices that ask for a direction take free motions first, in the list's order, and then the other new ones do. Starting choices count as new, and so does one that asks to turn around. Each takes the motion that has been free the longest, among those that suit it.
+- Motions that were never used come first, by number. Those that one change frees are tied, and go by the lowest number, but two changes aren't tied even with no sample between them.
+- A disabled choice takes up room, and needs its own id and a good orbit. It can ask for a direction like any other.
+- If a list has several faults, the reason is its first repeated id or bad orbit, then the room, and then the first choice that's left with no motion going its way.
 - A sample that's refused or ignored doesn't start the wait of a choice that's new or enabled again.
 - A reset keeps the order in which free motions are given out.
 - If `max_lag` covers more than 120 degrees at the fastest speed, no two dots share both a speed and a direction, so room for more than four choices takes longer.
