@@ -28,26 +28,34 @@ pub type Motion = motion.Motion
 pub type Direction = motion.Direction
 
 // A control, whose dot orbits `center`. The center and radius are in the display's units, and only
-// say where to draw. A disabled choice keeps its dot, but is never selected.
-pub data Choice { id: Text, center: Point, radius: F64, enabled: Bool = true }
+// say where to draw. A disabled choice keeps its dot, but is never selected. If a choice asks for a
+// `direction`, its dot goes that way.
+pub data Choice {
+  id: Text,
+  center: Point,
+  radius: F64,
+  enabled: Bool = true,
+  direction: Direction? = none,
+}
 
 // What to draw for a choice. The confidence grows from 0 while the dot is followed, and the choice
 // is selected when it reaches 1.
 pub data Dot { id: Text, position: Point, confidence: F64, enabled: Bool = true }
 
 // Each case holds the choice's id.
-pub type BadChoice = repeated_id(Text) | bad_orbit(Text)
+pub type BadChoice = repeated_id(Text) | bad_orbit(Text) | no_motion(Text)
 
 BadChoice is Shown {
   fn text(self) -> Text {
     match self {
       :repeated_id(id) => "two choices have the id {id}"
       :bad_orbit(id) => "choice {id} needs a finite center and a finite radius above 0"
+      :no_motion(id) => "choice {id} asks for a direction in which no motion is free"
     }
   }
 }
 
-// This isn't a case of BadChoice, so that callers who match all of those needn't change.
+// This isn't a case of BadChoice, since no one choice is at fault, and `Selector.new` never has it.
 pub data TooManyChoices { count: Size, room: Size }
 
 TooManyChoices is Shown {
@@ -191,12 +199,14 @@ pub fn Selector.set_choices(edit self, choices: [Choice]) fails BadChoice | TooM
   }
 
   kept = @kept_motions(choices)
+  @room.reassign(kept, choices.map(choice => choice.direction), @rules.motions) catch e {
+    fail :no_motion(choices[e.at].id)
+  }
 
   // This can't wait for the next sample, since a choice may be back by then.
   going_on = List.filled_by(kept.size, at => if choices[at].enabled { kept[at] } else { none })
   if edit @evidence is some(gathered) { gathered.withdraw_all_but(going_on) }
 
-  @room.reassign(kept)
   @own_motions = @room.taken.map(number => @rules.motions[number])
   @choices = choices
 }

@@ -3,6 +3,8 @@
 
 part proofs/room
 
+import ./motion { Direction, Motion }
+
 pub type Room {
   // Each choice's motion, in the order of the choices.
   pub readonly taken: List<Size>,
@@ -14,6 +16,10 @@ pub type Room {
 
   // No two choices share a motion, and none has a free one.
   claim (@taken + @free).all_distinct(number => number)
+
+// The choice at this place in the list asks for a direction, and no motion is left that goes that
+// way.
+pub data NoMotion { at: Size }
 
 // Gives the first `count` of `size` motions to the starting choices.
 pub fn Room.new(count: Size, size: Size) -> Room {
@@ -30,9 +36,12 @@ pub fn Room.new(count: Size, size: Size) -> Room {
 
 pub fn Room.size(self) -> Int { @taken.size + @free.size }
 
-// Takes the motion that each choice on a new list keeps, which is none for a new choice.
-pub fn Room.reassign(edit self, kept: [Size?]) {
-  require kept.size <= @size()
+// Takes the motion that each choice on a new list keeps, which is none for a new choice, and the
+// direction that each asks for. New choices that ask are served first. A call that fails changes
+// nothing.
+pub fn Room.reassign(edit self, kept: [Size?], asked: [Direction?], motions: [Motion])
+    fails NoMotion {
+  require kept.size <= @size(), asked.size == kept.size, motions.size == @size()
   proved require are_some_of(kept, @taken)
 
   claim @size() == (old self).size() and @taken.size == kept.size
@@ -41,14 +50,50 @@ pub fn Room.reassign(edit self, kept: [Size?]) {
   }
 
   staying = Set.of(kept.filter_map(number => number))
-  queue = @free + @taken.filter(number => not staying.has(number)).sorted()
+  var queue = @free + @taken.filter(number => not staying.has(number)).sorted()
 
   spec stay = kept.filter_map(number => number)
   proof queue_has_the_rest(self, kept, queue)
 
-  (taken, given) = fill_gaps(kept, queue)
+  // The two directions never want the same motion, so it doesn't matter which goes first.
+  var placed = copy kept
+  for direction in Direction.all { serve(edit placed, edit queue, direction, asked, motions) }
+  for at, own in placed {
+    if own is none and asked[at] is not none { fail NoMotion { at } }
+  }
+
+  (taken, given) = fill_gaps(placed, queue)
   proof is_still_a_room(self, stay, queue, taken, given)
   self = Room { taken, free: queue[given..] }
+}
+
+// Moves the queue's first motions that go one way to the gaps that ask for it, until either runs
+// out.
+fn serve(
+  edit placed: [Size?],
+  edit queue: List<Size>,
+  direction: Direction,
+  asked: [Direction?],
+  motions: [Motion],
+) {
+  var gaps = List<Size>()
+  for at, own in placed {
+    if own is none and asked[at] == direction { gaps.push(at) }
+  }
+
+  if gaps.is_empty() { return }
+
+  var rest = List<Size>(), served = 0
+  for number in queue {
+    if served < gaps.size and motions[number].direction == direction {
+      placed[gaps[served]] = number
+      served += 1
+    } else {
+      rest.push(number)
+    }
+  }
+
+  queue = rest
 }
 
 // Fills the gaps in `kept` from the front of the queue. Also returns how many that took.

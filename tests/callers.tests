@@ -1,5 +1,5 @@
 // A program that was written before menus could change. These stop building if a signature or a
-// failure that it relies on does.
+// failure that it relies on does. Its one mend is the arm for `:no_motion`, as README.md says.
 
 import ../pursuit { BadChoice, Choice, Dot, Motion, Options, Point, Selector }
 
@@ -16,6 +16,7 @@ fn refusal(ids: [Text]) -> Text? {
     return match e {
       :repeated_id(id) => "repeated {id}"
       :bad_orbit(id) => "bad {id}"
+      :no_motion(id) => "no motion for {id}"
     }
   }
 

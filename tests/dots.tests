@@ -61,6 +61,8 @@ test "a refusal says what was wrong" {
   expect "{BadChoice.repeated_id("map")}" == "two choices have the id map"
   expect "{BadChoice.bad_orbit("map")}"
     == "choice map needs a finite center and a finite radius above 0"
+  expect "{BadChoice.no_motion("map")}"
+    == "choice map asks for a direction in which no motion is free"
   expect "{BadSample.not_finite}" == "the sample's position isn't finite"
   expect "{BadSample.out_of_order}" == "the sample's time is before the previous sample's"
 }

@@ -3,14 +3,21 @@
 import ../pursuit { Choice, Dot, Point, Selector }
 import ./visitor { Input, Selection, follow, menu }
 
-// Returns a choice for each word. One that's in parentheses is disabled.
+// Returns a choice for each word. One that's in parentheses is disabled. One that ends in +
+// asks for clockwise, and one that ends in - for counterclockwise.
 pub fn listed(words: Str) -> List<Choice> {
   words.words().map(word => {
+    bare = word.trim_prefix("(").trim_suffix(")")
     Choice {
-      id: word.trim_prefix("(").trim_suffix(")"),
+      id: bare.trim_suffix("+").trim_suffix("-"),
       center: Point { x: 0.0, y: 0.0 },
       radius: 1.0,
       enabled: not word.starts_with("("),
+      direction: match bare.bytes {
+        [.., '+'] => :clockwise
+        [.., '-'] => :counterclockwise
+        else => none
+      },
     }
   })
 }

@@ -1,0 +1,42 @@
+// A choice asks which way its dot goes. With room for up to 8, motions 0, 3, 4 and 7 go clockwise.
+
+import ../pursuit { BadChoice, Selector, TooManyChoices }
+import ./menus { following, listed, motion_numbers }
+import ./visitor { Selection, feed }
+
+test "new choices that ask go first, and take what has been free the longest of what suits them" {
+  var selector = Selector.with_room(listed("a b c d"), 8)
+  for words in ["b c d", "b c d e f- g+ h+"] { selector.set_choices(listed(words)) }
+  expect motion_numbers(selector, 8) == [1, 2, 3, 6, 5, 4, 7]
+  selector.reset()
+  expect motion_numbers(selector, 8) == [1, 2, 3, 6, 5, 4, 7]
+  selector.set_choices(listed("b c d e f- g+ h+ i+"))
+  expect motion_numbers(selector, 8) == [1, 2, 3, 6, 5, 4, 7, 0]
+}
+
+test "a motion that's passed over keeps its place in the queue" {
+  var selector = Selector.with_room(listed("a"), 8)
+  for words in ["a b+", "a b+ c d e"] { selector.set_choices(listed(words)) }
+  expect motion_numbers(selector, 8) == [0, 3, 1, 2, 4]
+}
+
+test "a change is refused if no free motion goes the right way, and changes nothing" {
+  var selector = Selector.with_room(listed("a b"), 4)
+  expect feed(edit selector, following(4, 1, 0s, 2s)).is_empty()
+  before = selector.dots(2s)
+
+  // The motion that a has would suit, but a stays. Each list also leaves out b.
+  words = each("a c+ d+", "(a) c+ (d+)", "c+ d+ e+ a")
+  expect selector.set_choices(listed(words)) fails BadChoice.no_motion("d")
+  expect selector.dots(2s) == before and selector.choices == listed("a b")
+  expect feed(edit selector, following(4, 1, 2s, 3s)) == [Selection { time: 2.32s, id: "b" }]
+
+  selector.set_choices(listed("a b c d"))
+  expect motion_numbers(selector, 4) == [0, 1, 2, 3]
+}
+
+test "a list's other faults come before its directions" {
+  var selector = Selector.with_room([], 4)
+  expect selector.set_choices(listed("a+ b+ c+ a")) fails BadChoice.repeated_id("a")
+  expect selector.set_choices(listed("a+ b+ c+ d e")) fails TooManyChoices { count: 5, room: 4 }
+}
