@@ -107,7 +107,8 @@ pub type Selector {
     }
   }
 
-// Makes a selector with room for just as many choices as it starts with.
+// Makes a selector with room for just as many choices as it starts with. About half of its motions
+// go each way, so use `with_room` if more choices than that ask for one direction.
 pub fn Selector.new(choices: [Choice], settings: Options = Options {}) -> Selector fails BadChoice {
   claim if succeeds {
     identical(result.rules.options, settings) and result.evidence is none
@@ -136,7 +137,7 @@ pub fn Selector.with_room(choices: [Choice], room: Size, settings: Options = Opt
   }
 
   claim if succeeds { identical(result.choices[..], choices) }
-  claim if succeeds {
+  claim if succeeds and choices.all(choice => choice.direction is none) {
     identical(result.motions(), result.rules.motions[..choices.size])
   }
 
@@ -147,17 +148,17 @@ pub fn Selector.with_room(choices: [Choice], room: Size, settings: Options = Opt
   Selector.starting_with(choices, Rules.new(room, settings))
 }
 
-fn Selector.starting_with(choices: [Choice], take rules: Rules) -> Selector {
+fn Selector.starting_with(choices: [Choice], take rules: Rules) -> Selector fails BadChoice {
   require choices.size <= rules.motions.size
   proved require has_distinct_ids(choices)
   proved require motion.are_all_unlike(rules.motions, rules.window, rules.options)
 
-  Selector {
-    choices,
-    room: Room.new(choices.size, rules.motions.size),
-    own_motions: rules.motions[..choices.size],
-    rules,
+  shared_out = Room.new(choices.map(choice => choice.direction), rules.motions) catch e {
+    fail :no_motion(choices[e.at].id)
   }
+
+  own_motions = shared_out.taken.map(number => rules.motions[number])
+  Selector { choices, rules, room: shared_out, own_motions }
 }
 
 // Replaces the menu, matching the choices by id. One that stays keeps its motion, and its

@@ -21,17 +21,21 @@ pub type Room {
 // way.
 pub data NoMotion { at: Size }
 
-// Gives the first `count` of `size` motions to the starting choices.
-pub fn Room.new(count: Size, size: Size) -> Room {
-  require count <= size
+// Takes the direction that each starting choice asks for, and treats them all as new.
+pub fn Room.new(asked: [Direction?], motions: [Motion]) -> Room fails NoMotion {
+  require asked.size <= motions.size
 
-  claim result.size() == size and result.taken.size == count
-  claim every at, number in result.taken { number == at }
-
-  Room {
-    taken: List.filled_by(count, at => at),
-    free: List.filled_by(size - count, at => count + at),
+  claim if succeeds {
+    result.size() == motions.size and result.taken.size == asked.size
   }
+
+  claim if succeeds and asked.all(direction => direction is none) {
+    every at, number in result.taken { number == at }
+  }
+
+  var room = Room { taken: [], free: List.filled_by(motions.size, number => number) }
+  room.reassign(List.filled(asked.size, none), asked, motions)
+  room
 }
 
 pub fn Room.size(self) -> Int { @taken.size + @free.size }

@@ -1,12 +1,16 @@
 import ./options { Options }
 
+fn starting(count: Size, size: Size) -> Room {
+  Room.new(List.filled(count, none), motion.assign(size, Options {}))
+}
+
 // Makes a change in which nobody asks for a direction.
 fn Room.change(edit self, kept: [Size?]) {
   @reassign(kept, List.filled(kept.size, none), motion.assign(@size(), Options {}))
 }
 
 test "motions that were never used come first, and then those that were freed first" {
-  var room = Room.new(4, 6)
+  var room = starting(4, 6)
   room.change([0, 1, 3])
   room.change([1, 3])
   room.change([1, 3, none, none, none, none])
@@ -14,7 +18,7 @@ test "motions that were never used come first, and then those that were freed fi
 }
 
 test "motions that are freed together go by number, and can be taken in the same change" {
-  var room = Room.new(4, 4)
+  var room = starting(4, 4)
   room.change([3, 2, 1, 0])
   expect room.taken == [3, 2, 1, 0]
   room.change([none, none, none, none])
@@ -22,13 +26,13 @@ test "motions that are freed together go by number, and can be taken in the same
 }
 
 test "a new choice doesn't take the motion of one that's later in the list" {
-  var room = Room.new(2, 2)
+  var room = starting(2, 2)
   room.change([none, 0])
   expect room.taken == [1, 0]
 }
 
 test "a motion that was just freed waits behind the others" {
-  var room = Room.new(1, 3)
+  var room = starting(1, 3)
   motions = List.filled_by(4, _ => {
     room.change([none])
     room.taken[0]

@@ -2,7 +2,33 @@
 
 import ../pursuit { BadChoice, Selector, TooManyChoices }
 import ./menus { following, listed, motion_numbers }
-import ./visitor { Selection, feed }
+import ./visitor { Selection, feed, selections }
+
+test "quieter and louder go the ways that they ask, and keep their order" {
+  selector = Selector.new(listed("quieter- louder+"))
+  expect motion_numbers(selector, 2) == [1, 0]
+  expect selector.motions().map(motion => motion.direction) == [:counterclockwise, :clockwise]
+  expect selector.dots(0s).map(dot => dot.id) == ["quieter", "louder"]
+  expect selections(selector, following(2, 0, 0s, 3s)) == [Selection { time: 2.32s, id: "louder" }]
+}
+
+test "starting choices that ask go first" {
+  expect motion_numbers(Selector.new(listed("a b c+ d+")), 4) == [1, 2, 0, 3]
+}
+
+test "a disabled choice can ask too" {
+  selector = Selector.with_room(listed("a (b+)"), 4)
+  expect motion_numbers(selector, 4) == [1, 0]
+  expect selections(selector, following(4, 0, 0s, 5s)).is_empty()
+}
+
+test "a start is refused if too many ask for one direction, until there's more room" {
+  (words, id, room) = each(("a+ b+", "b", 4), ("a-", "a", 2), ("a+ b- c+", "c", 4))
+  choices = listed(words)
+  expect Selector.new(choices) fails BadChoice.no_motion(id)
+  expect Selector.with_room(choices, room - 1) fails BadChoice.no_motion(id)
+  expect Selector.with_room(choices, room) succeeds
+}
 
 test "new choices that ask go first, and take what has been free the longest of what suits them" {
   var selector = Selector.with_room(listed("a b c d"), 8)
@@ -36,6 +62,9 @@ test "a change is refused if no free motion goes the right way, and changes noth
 }
 
 test "a list's other faults come before its directions" {
+  expect Selector.new(listed("a+ b+ c+ a")) fails BadChoice.repeated_id("a")
+  expect Selector.with_room(listed("a+ b+ c+ d e"), 4) fails TooManyChoices { count: 5, room: 4 }
+
   var selector = Selector.with_room([], 4)
   expect selector.set_choices(listed("a+ b+ c+ a")) fails BadChoice.repeated_id("a")
   expect selector.set_choices(listed("a+ b+ c+ d e")) fails TooManyChoices { count: 5, room: 4 }
