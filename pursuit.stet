@@ -162,8 +162,9 @@ fn Selector.starting_with(choices: [Choice], take rules: Rules) -> Selector fail
 }
 
 // Replaces the menu, matching the choices by id. One that stays keeps its motion, and its
-// confidence unless it's disabled. One that's new or enabled again gains nothing until a window
-// after the next sample. A call that fails changes nothing.
+// confidence unless it's disabled. One that asks to turn around counts as new. One that's new or
+// enabled again gains nothing until a window after the next sample. A call that fails changes
+// nothing.
 pub fn Selector.set_choices(edit self, choices: [Choice]) fails BadChoice | TooManyChoices {
   claim succeeds == (are_valid(choices) and choices.size <= @rules.motions.size)
   claim if succeeds { identical(@choices[..], choices) } else { identical(self, old self) }
@@ -212,7 +213,8 @@ pub fn Selector.set_choices(edit self, choices: [Choice]) fails BadChoice | TooM
   @choices = choices
 }
 
-// Returns the number of the motion that each of these has now, which is none for a new choice.
+// Returns the number of the motion that each of these keeps, which is none for a choice that's new
+// or asks to turn around.
 fn Selector.kept_motions(self, choices: [Choice]) -> List<Size?> {
   claim result.size == choices.size
   claim every at, choice in choices {
@@ -237,7 +239,11 @@ fn Selector.kept_motions(self, choices: [Choice]) -> List<Size?> {
     numbers[choice.id] = @room.taken[at]
   }
 
-  choices.map(choice => numbers.get(choice.id))
+  choices.map(choice => {
+    number = try numbers.get(choice.id)
+    if choice.direction is some(asked) and asked != @rules.motions[number].direction { return none }
+    number
+  })
 }
 
 // An id names just one choice.

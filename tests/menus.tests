@@ -58,6 +58,12 @@ pub fn play(take selector: Selector, inputs: [Input], changes: [Change]) -> List
 
 pub fn Frame.dot(self, id: Str) -> Dot? { @dots.first_where(dot => dot.id == id) }
 
+pub fn expect_no_confidence(frames: [Frame], id: Str, start: Duration, end: Duration) {
+  for frame in frames {
+    if start <= frame.time <= end { expect frame.dot(id)?.confidence == 0.0 }
+  }
+}
+
 pub fn fired(frames: [Frame]) -> List<Selection> {
   frames.filter_map(frame => frame.selected.map(id => Selection { time: frame.time, id }))
 }

@@ -1,14 +1,8 @@
 // A choice that's new, or enabled again, inherits nothing that was done before.
 
 import ../pursuit { Point, Selector }
-import ./menus { Frame, change, fired, following, listed, motion_numbers, play }
+import ./menus { change, expect_no_confidence, fired, following, listed, motion_numbers, play }
 import ./visitor { Selection, feed, record }
-
-fn expect_no_confidence(frames: [Frame], id: Str, start: Duration, end: Duration) {
-  for frame in frames {
-    if start <= frame.time <= end { expect frame.dot(id)?.confidence == 0.0 }
-  }
-}
 
 test "a choice that replaces one that was nearly selected waits a window and a hold" {
   selector = Selector.new(listed("a b c d"))
