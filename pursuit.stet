@@ -91,6 +91,12 @@ pub type Selector {
   claim @room.size() == @rules.motions.size
   claim motion.are_all_unlike(@rules.motions, @rules.window, @rules.options)
   claim every at, number in @room.taken { identical(@own_motions[at], @rules.motions[number]) }
+
+  // A dot never goes against the direction that its choice asks for.
+  claim every at, choice in @choices {
+    if choice.direction is some(asked) { @own_motions[at].direction == asked }
+  }
+
   claim if @evidence is some(gathered) { gathered.held.size == @rules.motions.size }
   claim if @evidence is some(gathered) { gathered.held.all(held => held < @rules.options.hold) }
   claim if @evidence is some(gathered) {
@@ -122,7 +128,8 @@ pub fn Selector.new(choices: [Choice], settings: Options = Options {}) -> Select
     motion.are_all_unlike(result.motions(), result.window(), settings)
   }
 
-  claim succeeds == are_valid(choices)
+  claim succeeds
+    == (are_valid(choices) and can_all_start(choices, motion.assign(choices.size, settings)))
 
   check_choices(choices)
   Selector.starting_with(choices, Rules.new(choices.size, settings))
@@ -141,7 +148,10 @@ pub fn Selector.with_room(choices: [Choice], room: Size, settings: Options = Opt
     identical(result.motions(), result.rules.motions[..choices.size])
   }
 
-  claim succeeds == (are_valid(choices) and choices.size <= room)
+  claim succeeds
+    == (are_valid(choices)
+      and choices.size <= room
+      and can_all_start(choices, motion.assign(room, settings)))
 
   check_choices(choices)
   if choices.size > room { fail TooManyChoices { count: choices.size, room } }
@@ -152,6 +162,8 @@ fn Selector.starting_with(choices: [Choice], take rules: Rules) -> Selector fail
   require choices.size <= rules.motions.size
   proved require has_distinct_ids(choices)
   proved require motion.are_all_unlike(rules.motions, rules.window, rules.options)
+
+  claim succeeds == can_all_start(choices, rules.motions)
 
   shared_out = Room.new(choices.map(choice => choice.direction), rules.motions) catch e {
     fail :no_motion(choices[e.at].id)
@@ -166,7 +178,10 @@ fn Selector.starting_with(choices: [Choice], take rules: Rules) -> Selector fail
 // enabled again gains nothing until a window after the next sample. A call that fails changes
 // nothing.
 pub fn Selector.set_choices(edit self, choices: [Choice]) fails BadChoice | TooManyChoices {
-  claim succeeds == (are_valid(choices) and choices.size <= @rules.motions.size)
+  claim succeeds
+    == (are_valid(choices)
+      and choices.size <= @rules.motions.size
+      and (old self).has_motions_for(choices))
   claim if succeeds { identical(@choices[..], choices) } else { identical(self, old self) }
 
   // A change leaves the input alone, and all that it's judged by.
@@ -174,11 +189,11 @@ pub fn Selector.set_choices(edit self, choices: [Choice]) fails BadChoice | TooM
   claim identical(@samples(), (old self).samples()) and @ready_at() == (old self).ready_at()
   claim @judged_to() == (old self).judged_to()
 
-  // A choice that stays keeps its motion. If it's enabled, it keeps what it has gained, and any
-  // wait.
+  // A choice that stays keeps its motion, unless it asks to turn around. If it's enabled, it keeps
+  // what it has gained, and any wait.
   claim every at, choice in @choices {
     every was, former in old @choices {
-      if choice.id == former.id {
+      if choice.id == former.id and not (old self).is_turned_by(was, choice) {
         @room.taken[at] == (old @room.taken)[was]
           and identical(@motions()[at], (old self).motions()[was])
           and if choice.enabled {
@@ -190,7 +205,7 @@ pub fn Selector.set_choices(edit self, choices: [Choice]) fails BadChoice | TooM
 
   // Any other has nothing.
   claim every at, choice in @choices {
-    if not (choice.enabled and (old self).offers(choice.id)) {
+    if not (choice.enabled and (old self).offers(choice.id)) or (old self).turns(choice) {
       @held(at) == 0s and @counts_from(at) is none
     }
   }
@@ -201,9 +216,10 @@ pub fn Selector.set_choices(edit self, choices: [Choice]) fails BadChoice | TooM
   }
 
   kept = @kept_motions(choices)
-  @room.reassign(kept, choices.map(choice => choice.direction), @rules.motions) catch e {
-    fail :no_motion(choices[e.at].id)
-  }
+  asked = choices.map(choice => choice.direction)
+  proof @demand_is_by_need(choices, kept, asked, :clockwise)
+  proof @demand_is_by_need(choices, kept, asked, :counterclockwise)
+  @room.reassign(kept, asked, @rules.motions) catch e { fail :no_motion(choices[e.at].id) }
 
   // This can't wait for the next sample, since a choice may be back by then.
   going_on = List.filled_by(kept.size, at => if choices[at].enabled { kept[at] } else { none })
@@ -219,7 +235,9 @@ fn Selector.kept_motions(self, choices: [Choice]) -> List<Size?> {
   claim result.size == choices.size
   claim every at, choice in choices {
     every was, former in @choices {
-      if choice.id == former.id { result[at] == @room.taken[was] }
+      if choice.id == former.id {
+        result[at] == if @is_turned_by(was, choice) { none } else { @room.taken[was] }
+      }
     }
   }
 
@@ -244,6 +262,61 @@ fn Selector.kept_motions(self, choices: [Choice]) -> List<Size?> {
     if choice.direction is some(asked) and asked != @rules.motions[number].direction { return none }
     number
   })
+}
+
+// Says that a choice asks for the other way than the dot at this place is going.
+spec fn Selector.is_turned_by(self, at: Int, choice: Choice) -> Bool {
+  choice.direction is some(asked) and @own_motions.get(at)?.direction != asked
+}
+
+internal spec fn Selector.turns(self, choice: Choice) -> Bool {
+  any at, former in @choices { former.id == choice.id and @is_turned_by(at, choice) }
+}
+
+// Says that a choice has to go one way, because it asks to, or stays and doesn't ask.
+spec fn Selector.has_to_go(self, choice: Choice, way: Direction) -> Bool {
+  if choice.direction is some(asked) {
+    asked == way
+  } else {
+    any at, former in @choices { former.id == choice.id and @own_motions[at].direction == way }
+  }
+}
+
+spec fn Selector.has_motions_for(self, choices: [Choice]) -> Bool {
+  every way: Direction {
+    choices.count(choice => @has_to_go(choice, way)) <= room.supply(@rules.motions, way)
+  }
+}
+
+spec fn can_all_start(choices: [Choice], motions: [Motion]) -> Bool {
+  every way: Direction {
+    choices.count(choice => choice.direction == way) <= room.supply(motions, way)
+  }
+}
+
+proof fn Selector.demand_is_by_need(
+  self,
+  choices: [Choice],
+  kept: [Size?],
+  asked: [Direction?],
+  way: Direction,
+) {
+  require kept.size == choices.size <= asked.size
+  require every at, choice in choices {
+    @has_to_go(choice, way)
+      == if kept[at] is some(number) {
+        @rules.motions.get(number)?.direction == way
+      } else {
+        asked[at] == way
+      }
+  }
+
+  claim room.demand(kept, asked, @rules.motions, way)
+    == choices.count(choice => @has_to_go(choice, way))
+
+  if kept.size > 0 {
+    @demand_is_by_need(choices[..kept.size - 1], kept[..kept.size - 1], asked, way)
+  }
 }
 
 // An id names just one choice.
@@ -285,12 +358,14 @@ fn has_drawable_orbit(choice: Choice) -> Bool {
 pub fn Selector.motions(self) -> [Motion] {
   claim result.size == @choices.size
 
-  // No two are alike, however the menu has changed. It makes no difference which comes first, but
-  // the prover doesn't know that of floats.
+  claim every at, choice in @choices {
+    if choice.direction is some(asked) { result[at].direction == asked }
+  }
+
+  // No two are alike, however the menu has changed.
   claim @rules.motions.size > 1_000_000 or every b in 0..result.size {
     every a in 0..b {
       motion.are_unlike(result[a], result[b], @window(), @rules.options)
-        or motion.are_unlike(result[b], result[a], @window(), @rules.options)
     }
   }
 

@@ -110,9 +110,10 @@ pub spec fn are_unlike(a: Motion, b: Motion, span: Duration, options: Options) -
       and options.max_lag * options.fastest <= 120s)
 }
 
-// With far more than a million choices, rounding eats into the gaps between the speeds.
+// With far more than a million choices, rounding eats into the gaps between the speeds. It makes no
+// difference which of a pair comes first, but the prover doesn't know that of floats.
 pub spec fn are_all_unlike(motions: [Motion], span: Duration, options: Options) -> Bool {
   motions.size > 1_000_000 or every b in 0..motions.size {
-    every a in 0..b { are_unlike(motions[a], motions[b], span, options) }
+    every a in 0..motions.size { a == b or are_unlike(motions[a], motions[b], span, options) }
   }
 }

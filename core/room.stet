@@ -25,8 +25,14 @@ pub data NoMotion { at: Size }
 pub fn Room.new(asked: [Direction?], motions: [Motion]) -> Room fails NoMotion {
   require asked.size <= motions.size
 
+  claim succeeds == every way: Direction { asked.count_of(way) <= supply(motions, way) }
+  claim if fails NoMotion { at } { at < asked.size }
   claim if succeeds {
     result.size() == motions.size and result.taken.size == asked.size
+  }
+
+  claim if succeeds {
+    every at, number in result.taken { goes_as_asked(motions[number], asked[at]) }
   }
 
   claim if succeeds and asked.all(direction => direction is none) {
@@ -34,7 +40,10 @@ pub fn Room.new(asked: [Direction?], motions: [Motion]) -> Room fails NoMotion {
   }
 
   var room = Room { taken: [], free: List.filled_by(motions.size, number => number) }
-  room.reassign(List.filled(asked.size, none), asked, motions)
+  kept: List<Size?> = List.filled(asked.size, none)
+  proof all_are_new(kept, asked, motions, :clockwise)
+  proof all_are_new(kept, asked, motions, :counterclockwise)
+  room.reassign(kept, asked, motions)
   room
 }
 
@@ -48,27 +57,84 @@ pub fn Room.reassign(edit self, kept: [Size?], asked: [Direction?], motions: [Mo
   require kept.size <= @size(), asked.size == kept.size, motions.size == @size()
   proved require are_some_of(kept, @taken)
 
-  claim @size() == (old self).size() and @taken.size == kept.size
-  claim every at, own in kept {
-    if own is some(number) { @taken[at] == number }
+  claim succeeds
+    == every way: Direction { demand(kept, asked, motions, way) <= supply(motions, way) }
+  claim if fails NoMotion { at } { at < kept.size and identical(self, old self) }
+  claim if succeeds { @size() == (old self).size() and @taken.size == kept.size }
+  claim if succeeds {
+    every at, own in kept {
+      if own is some(number) {
+        @taken[at] == number
+      } else {
+        goes_as_asked(motions[@taken[at]], asked[at])
+      }
+    }
+  }
+
+  claim if succeeds and kept.all(own => own is none) and asked.all(way => way is none) {
+    every at, number in @taken { (old @free).get(at) is none or number == (old @free)[at] }
   }
 
   staying = Set.of(kept.filter_map(number => number))
   var queue = @free + @taken.filter(number => not staying.has(number)).sorted()
-
-  spec stay = kept.filter_map(number => number)
   proof queue_has_the_rest(self, kept, queue)
+  proof queue_has_what_is_spare(self, kept, queue, asked, motions, :clockwise)
+  proof queue_has_what_is_spare(self, kept, queue, asked, motions, :counterclockwise)
 
-  // The two directions never want the same motion, so it doesn't matter which goes first.
-  var placed = copy kept
-  for direction in Direction.all { serve(edit placed, edit queue, direction, asked, motions) }
-  for at, own in placed {
-    if own is none and asked[at] is not none { fail NoMotion { at } }
-  }
+  placed = serve_askers(kept, edit queue, asked, motions)
+  spec stay = placed.filter_map(number => number)
 
   (taken, given) = fill_gaps(placed, queue)
   proof is_still_a_room(self, stay, queue, taken, given)
   self = Room { taken, free: queue[given..] }
+}
+
+// Fills the gaps in `kept` that ask for a direction, with motions that it takes out of the queue.
+fn serve_askers(
+  kept: [Size?],
+  edit queue: List<Size>,
+  asked: [Direction?],
+  motions: [Motion],
+) -> List<Size?> fails NoMotion {
+  proved require asked.size == kept.size, every number in queue { number < motions.size }
+
+  claim succeeds == every way: Direction {
+    gaps_asking(kept, asked, way) <= going(old queue, motions, way)
+  }
+
+  claim if fails NoMotion { at } { at < kept.size }
+  claim if succeeds { result.size == kept.size }
+  claim if succeeds {
+    is_permutation(
+      result.filter_map(number => number) + queue,
+      kept.filter_map(number => number) + old queue,
+    )
+  }
+
+  claim if succeeds {
+    every at, own in result {
+      if kept[at] is none and asked[at] is some(way) {
+        own is some(number) and motions.get(number)?.direction == way
+      } else {
+        own == kept[at]
+      }
+    }
+  }
+
+  claim if asked.all(way => way is none) { queue == old queue }
+
+  // The two directions never want the same motion, so it doesn't matter which goes first.
+  var placed = copy kept
+  serve(edit placed, edit queue, :clockwise, asked, motions)
+  proof same_gaps(kept, placed, asked, :counterclockwise)
+  serve(edit placed, edit queue, :counterclockwise, asked, motions)
+  for at, own in placed {
+    if own is none and asked[at] is not none { fail NoMotion { at } }
+  }
+
+  proof counts_agree(placed)
+  proof counts_agree(kept)
+  placed
 }
 
 // Moves the queue's first motions that go one way to the gaps that ask for it, until either runs
@@ -76,20 +142,72 @@ pub fn Room.reassign(edit self, kept: [Size?], asked: [Direction?], motions: [Mo
 fn serve(
   edit placed: [Size?],
   edit queue: List<Size>,
-  direction: Direction,
+  way: Direction,
   asked: [Direction?],
   motions: [Motion],
 ) {
+  proved require asked.size == placed.size, every number in queue { number < motions.size }
+
+  claim every n: Size {
+    placed.count_of(n) + queue.count_of(n) == (old placed).count_of(n) + (old queue).count_of(n)
+  }
+
+  claim every number in queue { number < motions.size }
+  claim every at, own in placed {
+    own == (old placed)[at]
+      or ((old placed)[at] is none
+        and asked[at] == way
+        and own is some(number)
+        and motions.get(number)?.direction == way)
+  }
+
+  claim (gaps_asking(old placed, asked, way) <= going(old queue, motions, way))
+    == every at, own in placed { own is not none or asked[at] != way }
+  claim every other: Direction {
+    other == way or going(queue, motions, other) == going(old queue, motions, other)
+  }
+
+  claim if not asked.has(way) { queue == old queue }
+
   var gaps = List<Size>()
   for at, own in placed {
-    if own is none and asked[at] == direction { gaps.push(at) }
+    invariant gaps.size == gaps_asking(placed[..at], asked, way)
+    invariant every gap in gaps { gap < at and placed[gap] is none and asked[gap] == way }
+    invariant every b in 0..gaps.size {
+      every a in 0..b { gaps[a] < gaps[b] }
+    }
+
+    invariant every before in 0..at {
+      if placed[before] is none and asked[before] == way { gaps.has(before) }
+    }
+
+    if own is none and asked[at] == way { gaps.push(at) }
   }
 
   if gaps.is_empty() { return }
 
   var rest = List<Size>(), served = 0
-  for number in queue {
-    if served < gaps.size and motions[number].direction == direction {
+  for place, number in queue {
+    invariant served == min(gaps.size, going(queue[..place], motions, way))
+    invariant every nth, gap in gaps { (placed[gap] is none) == (nth >= served) }
+    invariant every number2 in rest { number2 < motions.size }
+    invariant every n: Size {
+      placed.count_of(n) + rest.count_of(n) == (old placed).count_of(n) + queue[..place].count_of(n)
+    }
+
+    invariant every at, own in placed {
+      own == (old placed)[at]
+        or ((old placed)[at] is none
+          and asked[at] == way
+          and own is some(given)
+          and motions.get(given)?.direction == way)
+    }
+
+    invariant every other: Direction {
+      other == way or going(rest, motions, other) == going(queue[..place], motions, other)
+    }
+
+    if served < gaps.size and motions[number].direction == way {
       placed[gaps[served]] = number
       served += 1
     } else {
@@ -111,6 +229,8 @@ fn fill_gaps(kept: [Size?], queue: [Size]) -> (List<Size>, Size) {
     if own is some(number) { result.0[at] == number }
   }
 
+  claim if kept.all(own => own is none) { result.0 == queue[..kept.size] }
+
   var filled = List<Size>(), given = 0
   for at, own in kept {
     spec done = kept[..at].filter_map(number => number)
@@ -120,6 +240,7 @@ fn fill_gaps(kept: [Size?], queue: [Size]) -> (List<Size>, Size) {
       filled.count_of(n) == done.count_of(n) + queue[..given].count_of(n)
     }
 
+    invariant if kept.all(gap => gap is none) { filled == queue[..at] and given == at }
     invariant every before in 0..at {
       if kept[before] is some(number) { filled[before] == number }
     }
@@ -143,4 +264,29 @@ pub spec fn are_some_of(kept: [Size?], taken: [Size]) -> Bool {
       taken.has(number) and every a in 0..b { kept[a] != own }
     }
   }
+}
+
+pub spec fn goes_as_asked(given: Motion, asked: Direction?) -> Bool {
+  asked is none or asked == given.direction
+}
+
+// Counts the room's motions that go one way.
+pub spec fn supply(motions: [Motion], way: Direction) -> Int {
+  motions.count(each_motion => each_motion.direction == way)
+}
+
+// Counts the choices that keep a motion which goes one way, and the new ones that ask for it.
+pub spec fn demand(kept: [Size?], asked: [Direction?], motions: [Motion], way: Direction) -> Int {
+  going(kept.filter_map(number => number), motions, way) + gaps_asking(kept, asked, way)
+}
+
+spec fn going(numbers: [Size], motions: [Motion], way: Direction) -> Int {
+  numbers.count(number => motions.get(number)?.direction == way)
+}
+
+spec fn gaps_asking(kept: [Size?], asked: [Direction?], way: Direction) -> Int {
+  if kept.size == 0 { return 0 }
+  last = kept.size - 1
+  gaps_asking(kept[..last], asked, way)
+    + Int(kept[last] is none and asked.get(last) is some(ask) and ask == way)
 }

@@ -10,9 +10,9 @@ pub proof fn all_are_unlike(count: Size, options: Options, span: Duration) {
 
   if count <= 1_000_000 {
     prove every b in 0..count {
-      every a in 0..b { are_unlike(motions[a], motions[b], span, options) }
+      every a in 0..count { a == b or are_unlike(motions[a], motions[b], span, options) }
     } by {
-      pair_is_unlike(count, options, span, a, b)
+      if a != b { pair_is_unlike(count, options, span, min(a, b), max(a, b)) }
     }
   }
 }
@@ -31,6 +31,7 @@ proof fn pair_is_unlike(count: Size, options: Options, span: Duration, a: Size, 
 
   spec motions = assign(count, options)
   claim are_unlike(motions[a], motions[b], span, options)
+  claim are_unlike(motions[b], motions[a], span, options)
 
   speeds = speed_count(count, options)
   step = speed_step(count, options)
@@ -102,5 +103,5 @@ proof fn pair_is_opposite(
   require identical(a.start_degrees, 360.0 * F64(at) / F64(speeds * 4))
   require identical(b.start_degrees, 360.0 * F64(at + 2 * speeds) / F64(speeds * 4))
 
-  claim are_unlike(a, b, span, options)
+  claim are_unlike(a, b, span, options) and are_unlike(b, a, span, options)
 }

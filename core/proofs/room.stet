@@ -46,3 +46,79 @@ proof fn is_kept_once(kept: [Size?], taken: [Size], n: Size) {
 
   if kept.size > 0 { is_kept_once(kept[..kept.size - 1], taken, n) }
 }
+
+// The queue has all the motions that go one way, but for those that are kept.
+proof fn queue_has_what_is_spare(
+  before: Room,
+  kept: [Size?],
+  queue: [Size],
+  asked: [Direction?],
+  motions: [Motion],
+  way: Direction,
+) {
+  spec stay = kept.filter_map(number => number)
+  spec all = before.taken + before.free
+
+  require is_permutation(stay + queue, all), motions.size == before.size()
+
+  claim going(stay, motions, way) + going(queue, motions, way) == supply(motions, way)
+
+  has_every_number(all)
+  counts_by_number(motions, motions.size, way)
+  permutation_filter(
+    all.map(number => Int(number)),
+    range_list(0, all.size),
+    number => motions.get(number)?.direction == way,
+  )
+}
+
+proof fn has_every_number(all: [Size]) {
+  require all.all_distinct(number => number), every number in all { number < all.size }
+
+  spec numbers = all.map(number => Int(number))
+  claim is_permutation(numbers, range_list(0, all.size))
+
+  pigeonhole_in_range(numbers, number => number, 0, all.size)
+  prove numbers.all_distinct(number => number)
+  prove range_list(0, all.size).all_distinct(number => number)
+  prove every n: Int { numbers.count_of(n) == range_list(0, all.size).count_of(n) } by {
+    prove numbers.has(n) == (0 <= n < all.size)
+    prove range_list(0, all.size).has(n) == (0 <= n < all.size)
+  }
+}
+
+proof fn counts_by_number(motions: [Motion], size: Int, way: Direction) {
+  require 0 <= size <= motions.size
+
+  claim range_list(0, size).count(number => motions.get(number)?.direction == way)
+    == supply(motions[..size], way)
+
+  if size > 0 { counts_by_number(motions, size - 1, way) }
+}
+
+proof fn same_gaps(kept: [Size?], placed: [Size?], asked: [Direction?], way: Direction) {
+  require kept.size == placed.size <= asked.size
+  require every at in 0..kept.size { asked[at] != way or kept[at] == placed[at] }
+
+  claim gaps_asking(kept, asked, way) == gaps_asking(placed, asked, way)
+
+  if kept.size > 0 {
+    same_gaps(kept[..kept.size - 1], placed[..kept.size - 1], asked, way)
+  }
+}
+
+proof fn all_are_new(kept: [Size?], asked: [Direction?], motions: [Motion], way: Direction) {
+  require kept.size <= asked.size, every own in kept { own is none }
+
+  claim demand(kept, asked, motions, way) == asked[..kept.size].count_of(way)
+
+  if kept.size > 0 { all_are_new(kept[..kept.size - 1], asked, motions, way) }
+}
+
+proof fn counts_agree(kept: [Size?]) {
+  claim every n: Size {
+    kept.filter_map(number => number).count_of(n) == kept.count_of(n)
+  }
+
+  if kept.size > 0 { counts_agree(kept[..kept.size - 1]) }
+}
