@@ -66,16 +66,16 @@ pub type Step = observe(Sample) | set_choices(List<Choice>) | reset
 // When a choice last showed some confidence, and when it was selected.
 pub data Progress { confident: Duration? = none, selected: Duration? = none }
 
-// A choice that's missing or disabled inherits nothing, whatever came before, and however the menu
-// changes afterward. This takes the steps, with no sample from before `since`, until the choice is
-// selected.
+// A choice that's missing, disabled or yet to start its wait inherits nothing, whatever came
+// before, and however the menu changes afterward. This takes the steps, with no sample from before
+// `since`, until the choice is selected.
 pub fn progress_once_offered(
   edit selector: Selector,
   id: Str,
   since: Duration,
   steps: [Step],
 ) -> Progress {
-  proved require not selector.offers(id)
+  proved require not selector.offers(id) or selector.waits_until(id, since + selector.window())
 
   spec wait_end = since + (old selector).window()
   claim if result.confident is some(time) { time > wait_end }
@@ -105,4 +105,22 @@ pub fn progress_once_offered(
   }
 
   Progress { confident }
+}
+
+// Nor does one that asks to turn around. This makes that change, and then takes the steps.
+pub fn progress_once_turned(
+  edit selector: Selector,
+  choices: [Choice],
+  at: Size,
+  since: Duration,
+  steps: [Step],
+) -> Progress {
+  proved require at < choices.size and selector.turns(choices[at])
+
+  spec wait_end = since + (old selector).window()
+  claim if result.confident is some(time) { time > wait_end }
+  claim if result.selected is some(time) { time - wait_end >= selector.hold() }
+
+  selector.set_choices(choices) catch _ { return Progress {} }
+  progress_once_offered(edit selector, choices[at].id, since, steps)
 }
