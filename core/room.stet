@@ -190,18 +190,6 @@ fn serve(
   for place, number in queue {
     invariant served == min(gaps.size, going(queue[..place], motions, way))
     invariant every nth, gap in gaps { (placed[gap] is none) == (nth >= served) }
-    invariant every number2 in rest { number2 < motions.size }
-    invariant every n: Size {
-      placed.count_of(n) + rest.count_of(n) == (old placed).count_of(n) + queue[..place].count_of(n)
-    }
-
-    invariant every at, own in placed {
-      own == (old placed)[at]
-        or ((old placed)[at] is none
-          and asked[at] == way
-          and own is some(given)
-          and motions.get(given)?.direction == way)
-    }
 
     invariant every other: Direction {
       other == way or going(rest, motions, other) == going(queue[..place], motions, other)

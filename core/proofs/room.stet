@@ -79,10 +79,7 @@ proof fn has_every_number(all: [Size]) {
   claim is_permutation(numbers, range_list(0, all.size))
 
   pigeonhole_in_range(numbers, number => number, 0, all.size)
-  prove numbers.all_distinct(number => number)
-  prove range_list(0, all.size).all_distinct(number => number)
   prove every n: Int { numbers.count_of(n) == range_list(0, all.size).count_of(n) } by {
-    prove numbers.has(n) == (0 <= n < all.size)
     prove range_list(0, all.size).has(n) == (0 <= n < all.size)
   }
 }
