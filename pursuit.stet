@@ -294,6 +294,7 @@ spec fn can_all_start(choices: [Choice], motions: [Motion]) -> Bool {
   }
 }
 
+// The room counts by motions and gaps what `has_motions_for` counts by choices.
 proof fn Selector.demand_is_by_need(
   self,
   choices: [Choice],

@@ -78,8 +78,8 @@ pub fn Room.reassign(edit self, kept: [Size?], asked: [Direction?], motions: [Mo
   staying = Set.of(kept.filter_map(number => number))
   var queue = @free + @taken.filter(number => not staying.has(number)).sorted()
   proof queue_has_the_rest(self, kept, queue)
-  proof queue_has_what_is_spare(self, kept, queue, asked, motions, :clockwise)
-  proof queue_has_what_is_spare(self, kept, queue, asked, motions, :counterclockwise)
+  proof queue_has_what_is_spare(self, kept, queue, motions, :clockwise)
+  proof queue_has_what_is_spare(self, kept, queue, motions, :counterclockwise)
 
   placed = serve_askers(kept, edit queue, asked, motions)
   spec stay = placed.filter_map(number => number)
@@ -148,6 +148,7 @@ fn serve(
 ) {
   proved require asked.size == placed.size, every number in queue { number < motions.size }
 
+  // No motion is lost, and only gaps that ask this way are filled.
   claim every n: Size {
     placed.count_of(n) + queue.count_of(n) == (old placed).count_of(n) + (old queue).count_of(n)
   }
@@ -161,6 +162,7 @@ fn serve(
         and motions.get(number)?.direction == way)
   }
 
+  // They're all filled if there are enough motions, and the other direction loses none.
   claim (gaps_asking(old placed, asked, way) <= going(old queue, motions, way))
     == every at, own in placed { own is not none or asked[at] != way }
   claim every other: Direction {
@@ -168,6 +170,32 @@ fn serve(
   }
 
   claim if not asked.has(way) { queue == old queue }
+
+  gaps = find_gaps(placed, asked, way)
+  if gaps.is_empty() { return }
+
+  var rest = List<Size>(), served = 0
+  for place, number in queue {
+    invariant served == min(gaps.size, going(queue[..place], motions, way))
+    invariant every nth, gap in gaps { (placed[gap] is none) == (nth >= served) }
+    invariant every other: Direction {
+      other == way or going(rest, motions, other) == going(queue[..place], motions, other)
+    }
+
+    if served < gaps.size and motions[number].direction == way {
+      placed[gaps[served]] = number
+      served += 1
+    } else {
+      rest.push(number)
+    }
+  }
+
+  queue = rest
+}
+
+// Returns the places of the gaps that ask for one direction, in order.
+fn find_gaps(placed: [Size?], asked: [Direction?], way: Direction) -> List<Size> {
+  proved require asked.size == placed.size
 
   var gaps = List<Size>()
   for at, own in placed {
@@ -184,26 +212,7 @@ fn serve(
     if own is none and asked[at] == way { gaps.push(at) }
   }
 
-  if gaps.is_empty() { return }
-
-  var rest = List<Size>(), served = 0
-  for place, number in queue {
-    invariant served == min(gaps.size, going(queue[..place], motions, way))
-    invariant every nth, gap in gaps { (placed[gap] is none) == (nth >= served) }
-
-    invariant every other: Direction {
-      other == way or going(rest, motions, other) == going(queue[..place], motions, other)
-    }
-
-    if served < gaps.size and motions[number].direction == way {
-      placed[gaps[served]] = number
-      served += 1
-    } else {
-      rest.push(number)
-    }
-  }
-
-  queue = rest
+  gaps
 }
 
 // Fills the gaps in `kept` from the front of the queue. Also returns how many that took.
@@ -268,10 +277,12 @@ pub spec fn demand(kept: [Size?], asked: [Direction?], motions: [Motion], way: D
   going(kept.filter_map(number => number), motions, way) + gaps_asking(kept, asked, way)
 }
 
+// Counts the listed motions that go one way.
 spec fn going(numbers: [Size], motions: [Motion], way: Direction) -> Int {
   numbers.count(number => motions.get(number)?.direction == way)
 }
 
+// Counts the new choices that ask for one direction.
 spec fn gaps_asking(kept: [Size?], asked: [Direction?], way: Direction) -> Int {
   if kept.size == 0 { return 0 }
   last = kept.size - 1

@@ -1,4 +1,5 @@
-// The steps of the proof that a change neither loses a motion nor gives one out twice.
+// The steps of the proof that a change neither loses a motion nor gives one out twice, and
+// is only refused when there are too few that go one way.
 
 part of room
 
@@ -52,7 +53,6 @@ proof fn queue_has_what_is_spare(
   before: Room,
   kept: [Size?],
   queue: [Size],
-  asked: [Direction?],
   motions: [Motion],
   way: Direction,
 ) {
@@ -72,6 +72,7 @@ proof fn queue_has_what_is_spare(
   )
 }
 
+// There are as many different numbers as there's room for, so none is missing.
 proof fn has_every_number(all: [Size]) {
   require all.all_distinct(number => number), every number in all { number < all.size }
 
@@ -93,6 +94,7 @@ proof fn counts_by_number(motions: [Motion], size: Int, way: Direction) {
   if size > 0 { counts_by_number(motions, size - 1, way) }
 }
 
+// Serving one direction leaves the other's gaps as they were.
 proof fn same_gaps(kept: [Size?], placed: [Size?], asked: [Direction?], way: Direction) {
   require kept.size == placed.size <= asked.size
   require every at in 0..kept.size { asked[at] != way or kept[at] == placed[at] }
