@@ -127,12 +127,43 @@ fn report_moving(count: Size, distance: F64, growth: F64 = 1.0, period: Duration
     }
   }
 
+  Console.print(
+    "one of {count} choices moves by {distance} and grows by {growth}, every {period}: {outcome(times, wrong)}"
+  )
+}
+
+// Follows one dot with the eyes for up to 30 seconds, while its choice scrolls steadily. The speed
+// is in radii a second.
+fn report_scrolling(count: Size, speed: F64) {
+  var rng = random.new(1), times = List<Duration>(), wrong = 0
+  for round in 0..trials * 5 {
+    unmoved = menu(count)
+    var selector = copy unmoved, choices = copy unmoved.choices
+    at = round % count
+    angle = tau * rng.float()
+    velocity = Point { x: angle.cos(), y: angle.sin() }.times(speed)
+    start = 1ms * rng.below(60_000)
+    for step in 0..1800 {
+      elapsed = 1s * step / 60
+      choices[at].center = velocity.times(elapsed.float_seconds())
+      selector.set_choices(choices)
+
+      seen_center = velocity.times((elapsed - 100ms).float_seconds())
+      seen = unmoved.dots(start + elapsed - 100ms)[at].position.plus(seen_center)
+      id = selector.observe(start + elapsed, seen.plus(jitter(edit rng, 0.2))) else continue
+      if id == "{at}" { times.push(elapsed) } else { wrong += 1 }
+      break
+    }
+  }
+
+  Console.print("one of {count} choices scrolls at {speed}: {outcome(times, wrong)}")
+}
+
+fn outcome(take times: List<Duration>, wrong: Int) -> Text {
   times.sort()
   median = if times.get(times.size / 2) is some(time) { "{time.ms()} ms" } else { "none" }
   longest = if times.last() is some(time) { "{time.ms()} ms" } else { "none" }
-  Console.print(
-    "one of {count} choices moves by {distance} and grows by {growth}, every {period}: {times.size} right and {wrong} wrong, median {median}, longest {longest}"
-  )
+  "{times.size} right and {wrong} wrong, median {median}, longest {longest}"
 }
 
 fn is_away(since_first_move: Duration, period: Duration) -> Bool {
@@ -188,7 +219,15 @@ fn main() {
     report_moving(count, 0.0, growth: 2.0)
   }
 
-  for distance in [1.0, 3.0, 10.0] { report_moving(8, distance, period: 2s) }
+  for count in [8, 24] {
+    for distance in [1.0, 3.0, 10.0] { report_moving(count, distance, period: 2s) }
+    for speed in [0.25, 1.0, 3.0] { report_scrolling(count, speed) }
+  }
+
+  // These rest for a window plus the hold between moves.
+  report_moving(8, 3.0, period: 2.3s)
+  for distance in [3.0, 10.0] { report_moving(24, distance, period: 7.5s) }
+
   for room in [4, 8, 12, 16, 24] { report_room(room) }
   report_room(8, is_given_again: true)
 
