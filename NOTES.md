@@ -1,7 +1,7 @@
 # Notes
 
 ## Open questions
-- **Is it right to refuse a list when no free motion goes the way that a choice asks?** The ticket doesn't say. About half of a room's motions go each way, so two choices that both ask for clockwise don't fit in room for 2, and nor does one that asks for counterclockwise in room for 1. Giving it another motion would break rule 10, and taking one from a choice that stays would break rule 9, or the ticket's word that it keeps its motion. So the list is refused with the choice's id, and nothing changes. `Selector.new` could instead add room until its list fits, but then asking could silently slow every selection.
+None.
 
 ## Rules that must always hold
 1. I get the enabled choice whose dot I follow, even if I'm a little behind it and the tracker is noisy. If my eyes jump with it to a new orbit, that can take longer, and if it keeps jumping or scrolls, I may not get it (README.md).
@@ -31,6 +31,7 @@
 - There's no limit on the room, and having no choices is allowed. The motions and the window depend on the room and the options alone.
 - New choices that ask for a direction take free motions first, in the list's order, and then the other new ones do. Starting choices count as new, and so does one that asks to turn around. Each takes the motion that has been free the longest, among those that suit it.
 - Motions that were never used come first, by number. Those that one change frees are tied, and go by the lowest number, but two changes aren't tied even with no sample between them.
+- A selector never adds room by itself, even if that would let a list's directions fit.
 - A disabled choice takes up room, and needs its own id and a good orbit. It can ask for a direction like any other.
 - If a list has several faults, the reason is its first repeated id or bad orbit, then the room, and then the first choice that's left with no motion going its way.
 - A sample that's refused or ignored doesn't start the wait of a choice that's new or enabled again.
