@@ -3,10 +3,8 @@
 import random
 import ../pursuit { Options, Point, Selector }
 import ./visitor {
-  Count, Input, feed, follow, menu, moved, record, selected_ids, selections, with_noise,
+  Count, Input, feed, follow, hand, menu, moved, record, selected_ids, selections, with_noise,
 }
-
-const hand = Options { slowest: 90, fastest: 180, max_lag: 700ms }
 
 test "a person who changes dots gets the second, and its confidence starts from nothing" {
   var selector = menu(8)

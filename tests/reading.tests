@@ -3,8 +3,10 @@
 
 import math { tau }
 import random
-import ../pursuit { Choice, Point, Selector }
-import ./visitor { Input, Selection, follow, menu, record, selections, with_noise }
+import ../pursuit { Choice, Options, Point, Selector }
+import ./visitor {
+  Input, Selection, any_options, follow, hand, menu, record, selections, with_noise,
+}
 
 fn on_ring(at: Int, count: Int) -> Point {
   angle = tau * F64(at) / F64(count)
@@ -52,6 +54,36 @@ test "nor does it with noise and an uneven pace" {
   }
 
   expect selections(round_menu(), with_noise(gaze(rests, 60), 0.3, seed)) == []
+}
+
+// This is the hardest reader to tell from a follower, since they keep up with one of the dots. The
+// ring can be uneven or squashed, and 4 buttons on it make a grid.
+test "no tour of any buttons selects anything, whatever its pace" (seed: u32) {
+  var rng = random.new(seed)
+  options = each(Options {}, hand, any_options(edit rng))
+  selector = menu(rng.between(1, 6), options)
+  mimicked = selector.motions()[rng.below(selector.choices.size)]
+  lap = 360s / mimicked.degrees_per_second.to_int_clamped(60, 720)
+  count = rng.between(3, max(lap / 200ms, 3))
+  way = if mimicked.direction is :clockwise { 1 } else { -1 }
+  (height, unevenness) = (0.6 + 0.4 * rng.float(), rng.float() / F64(count))
+  first = rng.below(count)
+  spots = List.filled_by(count, at => {
+    spot = on_ring(first + way * at, count).times(1.0 + unevenness * rng.float())
+    Point { ..spot, y: spot.y * height }
+  })
+
+  jump_time = 10ms * rng.between(0, 5)
+  swing = rng.between(0, 30)
+  rests = List.filled_by(count * ((selector.window() + options.hold) / lap + 3), step => {
+    length = lap / count * rng.between(100 - swing, 100 + swing) / 100 - jump_time
+    Rest { spot: spots[step % count], length: max(length, 200ms) }
+  })
+
+  jumps = List.filled_by(count, at => spots[(at + 1) % count].minus(spots[at]).length())
+  noise = (jumps.min() else panic("expected jumps")) / 20.0 * F64(rng.between(0, 2)) / 2.0
+  inputs = gaze(rests, rng.between(25, 90), jump_time)
+  expect selections(selector, with_noise(inputs, noise, seed)) == []
 }
 
 test "a follower isn't taken for a reader" {

@@ -6,6 +6,9 @@ import ../pursuit { Choice, Options, Point, Selector }
 pub data Input { time: Duration, position: Point }
 pub data Selection { time: Duration, id: Text }
 
+// The options that README.md suggests for a hand.
+pub const hand = Options { slowest: 90, fastest: 180, max_lag: 700ms }
+
 // Returns a row of choices with the ids "0", "1" and so on, whose orbits have a radius of 1.
 pub fn menu(count: Size, options: Options = Options {}, spacing: F64 = 5.0) -> Selector {
   choices = List.filled_by(count, at => {
