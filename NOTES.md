@@ -14,6 +14,7 @@ None.
 8. I never get a choice that's removed or disabled, or one that has been enabled on the menu for less than a window plus the hold. One that has turned around counts as new.
 9. While my choice stays enabled, changes to the others never alter its dot, its confidence or when I get it, unless another is selected first.
 10. A dot never goes against the direction that its choice asks for.
+11. Looking from button to button selects nothing, within the limits that README.md gives.
 
 ## Other rules
 - A pause of more than 500 ms in the samples discards the evidence, and confidence shows as 0. A shorter one, such as a blink, doesn't, and counts as at most 100 ms of following.

@@ -82,6 +82,7 @@ fn Rules.is_outdone(
 
 fn Rules.leader(self, samples: [Sample], shape: [Sample], now: Duration) -> Size? {
   at = try decision.clear_leader(@scores(shape), @options.min_score)
+  if matching.rests_and_jumps(shape, @motions[at]) { return none }
   if @is_tie_around(shape, @motions[at]) { return none }
   if @is_outdone(samples, shape, now - changing_span, @motions[at]) { return none }
   at
@@ -91,6 +92,7 @@ spec fn Rules.is_leading(self, samples: [Sample], now: Duration, at: Int) -> Boo
   shape = trace.normalize(samples)
   decision.is_clear_leader(@scores(shape), at, @options.min_score)
     and @motions.get(at) is some(followed)
+    and not matching.rests_and_jumps(shape, followed)
     and not @is_tie_around(shape, followed)
     and not @is_outdone(samples, shape, now - 1s, followed)
 }
