@@ -1,8 +1,9 @@
 // A person who falls behind their dot, or catches up with it, goes at another dot's speed for a
 // while.
 
+import random
 import ../pursuit { Options, Selector }
-import ./visitor { Input, hand, menu, record, selected_ids }
+import ./visitor { Input, hand, menu, record, selected_ids, with_noise }
 
 // A lag that changes evenly from `first` to `last`, and then stays.
 data Ramp { first: Duration, last: Duration, start: Duration = 0s, length: Duration }
@@ -32,4 +33,37 @@ test "so does a person who catches up" {
 test "and one who catches up from far behind, whichever dot they follow" {
   selector = menu(12, Options { max_lag: 1s }, spacing: 0.0)
   expect_own_choice(selector, each(0..12), Ramp { first: 700ms, last: 100ms, length: 7s })
+}
+
+// Wide changes are the likeliest to mislead, so most of these take most of what's allowed. A short
+// hold and a low min_score let even a brief lead select.
+test "no even change of an allowed lag gets another choice, whenever it comes" (seed: u32) {
+  set_time_limit(120s)
+  var rng = random.new(seed)
+  slowest = rng.between(60, 300)
+  fastest = slowest + rng.between(120, 240)
+  drawn = Options {
+    slowest,
+    fastest,
+    max_lag: 1s * rng.between(60, 400) / fastest,
+    min_score: 0.7 + 0.25 * rng.float(),
+    hold: 1ms * rng.between(50, 700),
+  }
+
+  options = each(Options {}, hand, drawn)
+  selector = menu(rng.between(3, 8), options, spacing: 0.0)
+  at = rng.below(selector.choices.size)
+  short = options.max_lag * max(rng.between(-50, 50), 0) / 100
+  long = options.max_lag * min(rng.between(50, 150), 100) / 100
+  (first, last) = if rng.chance(0.5) { (short, long) } else { (long, short) }
+  ramp = Ramp {
+    first,
+    last,
+    start: selector.window() * rng.between(0, 60) / 100,
+    length: selector.window() * rng.between(1, 120) / 100,
+  }
+
+  end = ramp.start + ramp.length + selector.window() + options.hold + 1s
+  inputs = with_noise(trailing(selector, at, ramp, end, 25), 0.1 * F64(rng.between(0, 2)), seed)
+  expect Set.of(selected_ids(selector, inputs)).keys() == ["{at}"]
 }
