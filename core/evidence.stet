@@ -63,6 +63,12 @@ fn Rules.is_tie_around(self, shape: [Sample], middle: Motion) -> Bool {
   matching.is_more_like_blend(trace.smooth(shape), slower, faster, middle)
 }
 
+// Returns whether the samples could come from following another dot, with a lag that changes.
+fn Rules.may_be_lag(self, shape: [Sample], followed: Motion) -> Bool {
+  parts = motion.lag_parts(@options) else return false
+  matching.may_trail_another(trace.smooth(shape), followed, @motions, @options.max_lag, parts)
+}
+
 // A dot that the person has left can keep the best score for much of a window. Returns whether the
 // samples since a time plainly follow another dot better than this one.
 fn Rules.is_outdone(
@@ -84,6 +90,7 @@ fn Rules.leader(self, samples: [Sample], shape: [Sample], now: Duration) -> Size
   at = try decision.clear_leader(@scores(shape), @options.min_score)
   if matching.rests_and_jumps(shape, @motions[at]) { return none }
   if @is_tie_around(shape, @motions[at]) { return none }
+  if @may_be_lag(shape, @motions[at]) { return none }
   if @is_outdone(samples, shape, now - changing_span, @motions[at]) { return none }
   at
 }
@@ -94,6 +101,7 @@ spec fn Rules.is_leading(self, samples: [Sample], now: Duration, at: Int) -> Boo
     and @motions.get(at) is some(followed)
     and not matching.rests_and_jumps(shape, followed)
     and not @is_tie_around(shape, followed)
+    and not @may_be_lag(shape, followed)
     and not @is_outdone(samples, shape, now - 1s, followed)
 }
 

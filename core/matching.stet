@@ -30,10 +30,17 @@ const step_spans = [90ms, 250ms]
 // Noise can make fewer steps than this look like rests.
 const min_resting_steps = 6
 
+// How far noise or flattened circles may put a follower outside the lag that's allowed. A steady
+// follower of another dot is at least 30 degrees outside it, in some part of the window.
+const lag_slack_degrees = 20.0
+
 // The turn and scale that best map a dot's path onto the input.
 data Fit {
   // Where that map takes the offset (1, 0).
   gain: Point,
+
+  // The middle of the input's orbit.
+  center: Point,
 
   // The gain's standard error, which is how far noise typically moves it.
   error: F64,
@@ -42,10 +49,15 @@ data Fit {
   correlation: F64,
 }
 
-fn Fit.turn_degrees(self) -> F64 { @gain.y.atan2(@gain.x).to_degrees() }
+fn Fit.turn_degrees(self) -> F64 { @gain.degrees() }
 
-fn Fit.apply(self, offset: Point) -> Point {
-  Point { x: @gain.x * offset.x - @gain.y * offset.y, y: @gain.y * offset.x + @gain.x * offset.y }
+fn Fit.apply(self, offset: Point) -> Point { offset.turned(@gain) }
+
+// Returns where a sample is on the input's orbit, in a view that turns along with a dot. One who
+// follows that dot keeps still in it, at the angle of their lag.
+fn Fit.seen_with(self, motion: Motion, sample: Sample) -> Point {
+  dot = motion.offset_at(sample.time)
+  sample.position.minus(@center).turned(Point { x: dot.x, y: -dot.y })
 }
 
 // Returns none if the input or the dot stays in one place.
@@ -75,8 +87,10 @@ fn fit_path(samples: [Sample], path: [Point]) -> Fit? {
 
   // Rounding can take a perfect fit's correlation just over 1.
   noise_energy = input_energy * max(1.0 - correlation * correlation, 0.0)
+  gain = covariance.divided_by(path_energy)
   Fit {
-    gain: covariance.divided_by(path_energy),
+    gain,
+    center: input_middle.minus(path_middle.turned(gain)),
     error: (noise_energy / F64(samples.size) / path_energy).sqrt(),
     correlation,
   }
@@ -86,14 +100,18 @@ fn fit_path(samples: [Sample], path: [Point]) -> Fit? {
 // to `max_lag` suits it best. Input that doesn't move scores 0.
 pub fn score(samples: [Sample], motion: Motion, max_lag: Duration) -> F64 {
   best = fit(samples, motion) else return 0.0
-  turn = best.turn_degrees()
-
-  // The turns that lag explains are those within half_range of -half_range.
-  half_range = motion.degrees_in(max_lag) / 2.0
-  from_middle = ((turn + half_range + 180.0).floor_mod(360.0) - 180.0).abs()
-  unexplained = max(from_middle - half_range.abs(), 0.0)
+  unexplained = max(degrees_past_lag(best.turn_degrees(), motion, max_lag), 0.0)
   best.correlation * unexplained.to_radians().cos()
 }
+
+// Returns how far a turn is outside those that lag explains, which is negative if it's inside.
+fn degrees_past_lag(turn: F64, motion: Motion, max_lag: Duration) -> F64 {
+  // Those are the turns within half_range of -half_range.
+  half_range = motion.degrees_in(max_lag) / 2.0
+  shortest_turn(turn + half_range).abs() - half_range.abs()
+}
+
+fn shortest_turn(degrees: F64) -> F64 { (degrees + 180.0).floor_mod(360.0) - 180.0 }
 
 // Returns the share of the input's motion, from 0 to 1, that following the dot doesn't explain.
 fn misfit(samples: [Sample], motion: Motion, max_lag: Duration) -> F64 {
@@ -117,6 +135,41 @@ pub fn follows_another(
   as_followed = Motion { ..own, start_degrees: own.start_degrees + whole.turn_degrees() }
   own_misfit = min(misfit(recent, own, max_lag), misfit(recent, as_followed, 0s))
   motions.any(other => misfit(recent, other, max_lag) * plain_misfit_ratio < own_misfit)
+}
+
+// A person who falls behind their dot, or catches up, can keep to another's speed for most of a
+// window. Returns whether the input, which is most like `own`, stays within `max_lag` of one of the
+// other motions in each of its parts.
+pub fn may_trail_another(
+  samples: [Sample],
+  own: Motion,
+  motions: [Motion],
+  max_lag: Duration,
+  parts: Int,
+) -> Bool {
+  whole = fit(samples, own) else return false
+
+  // Whole turns are counted, since a long lag can cover several.
+  var turn = whole.turn_degrees(), angles = List<(Duration, F64)>()
+  for part in trace.split(samples, parts) {
+    seen = trace.mean(part.map(sample => {
+      Sample { ..sample, position: whole.seen_with(own, sample) }
+    }))
+
+    turn += shortest_turn(seen.position.degrees() - turn)
+    angles.push((seen.time, own.degrees_at(seen.time) + turn))
+  }
+
+  motions.any(other => {
+    turns = angles.map(((time, angle)) => angle - other.degrees_at(time))
+    other != own and are_within_lag(turns, other, max_lag)
+  })
+}
+
+fn are_within_lag(turns: [F64], motion: Motion, max_lag: Duration) -> Bool {
+  low = turns.min() else return false
+  high = turns.max() else return false
+  degrees_past_lag((low + high) / 2.0, motion, max_lag) + (high - low) / 2.0 <= lag_slack_degrees
 }
 
 // Returns whether the input is more like a point between two dots than like a third dot.

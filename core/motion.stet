@@ -16,6 +16,12 @@ const min_arc_degrees = 288.0
 // correlation of less than 0.8.
 const min_gain_degrees = 162.0
 
+// A lag that changes makes up some of that gain, so there has to be this much more than it can.
+const min_gain_past_lag_degrees = 87
+
+// The most that a dot needs to gain within one part of a window. See `lag_parts`.
+const part_degrees = 27
+
 // Any shorter, and there are so few points that noise can match an orbit by chance.
 const min_window = 1600ms
 
@@ -34,9 +40,12 @@ pub fn Motion.degrees_in(self, elapsed: Duration) -> F64 {
   }
 }
 
+// Returns the dot's angle at a time, counting whole turns.
+pub fn Motion.degrees_at(self, time: Duration) -> F64 { @start_degrees + @degrees_in(time) }
+
 // Returns the dot's offset from the center of an orbit of radius 1.
 pub fn Motion.offset_at(self, time: Duration) -> Point {
-  angle = (@start_degrees + @degrees_in(time)).floor_mod(360.0).to_radians()
+  angle = @degrees_at(time).floor_mod(360.0).to_radians()
   Point { x: angle.cos(), y: angle.sin() }
 }
 
@@ -69,9 +78,25 @@ pub fn neighbors(motions: [Motion], middle: Motion) -> (Motion, Motion)? {
 }
 
 // Returns how much recent input has to be compared with the motions of `count` choices. More
-// choices need closer speeds, and those take longer to drift apart.
+// choices need closer speeds, and those take longer to drift apart. So they do if the lag is long.
 pub fn window(count: Size, options: Options) -> Duration {
-  max(arc_time(options), time_to_cover(min_gain_degrees, speed_step(count, options)))
+  steady = max(arc_time(options), time_to_cover(min_gain_degrees, speed_step(count, options)))
+  steps = speed_count(count, options) - 1
+  max(steady, gain_past_lag(options) * steps / (options.fastest - options.slowest))
+}
+
+// Returns the gain that a changing lag calls for, with a second for each degree. As a Duration, it
+// can't overflow however long the lag is.
+fn gain_past_lag(options: Options) -> Duration {
+  options.max_lag * options.fastest + 1s * min_gain_past_lag_degrees
+}
+
+// Returns how many parts to cut a window into, to see how the lag changes across it. Returns none
+// if the lag is too short to need any more gain, since the scores then tell the dots apart.
+pub fn lag_parts(options: Options) -> Int? {
+  gain = gain_past_lag(options)
+  if gain.float_seconds() <= min_gain_degrees { return none }
+  gain / (1s * part_degrees) + 1
 }
 
 // Returns how much of the newest input shows whether a dot is still being followed.

@@ -31,6 +31,34 @@ test "the window grows with the number of choices" {
   expect windows == [1.6s, 1.6s, 2.7s, 2.7s, 4.05s, 6.75s]
 }
 
+test "the default lag doesn't lengthen it, and a hand's does by under a third" (count: Count) {
+  expect window(count, Options {}) == window(count, Options { max_lag: 0s })
+
+  hand = Options { slowest: 90, fastest: 180, max_lag: 700ms }
+  steady = max(3.2s, time_to_cover(162.0, speed_step(count, hand)))
+  expect steady <= window(count, hand) < steady * 4 / 3
+}
+
+test "no allowed lag makes up what one dot gains on another in a window" (
+  count: Count,
+  drawn: Options,
+  lag_ms: u16,
+) {
+  options = Options { ..drawn, max_lag: 1ms * Int(lag_ms) }
+  motions = assign(count, options)
+  span = window(count, options)
+  for motion in motions {
+    for other in motions {
+      gain = (motion.degrees_in(span) - other.degrees_in(span)).abs()
+      expect gain == 0.0 or gain > other.degrees_in(options.max_lag).abs() + 86.9
+    }
+  }
+}
+
+test "a lag that's as good as forever gives a window that is too" {
+  expect window(each(0, 60), Options { max_lag: Duration.from_ms(Int.max_value()) }) > 24h * 365
+}
+
 test "speeds stay in range, and no two dots start alike" (count: Count, options: Options) {
   motions = assign(count, options)
   expect motions.size == count

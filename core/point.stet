@@ -9,6 +9,14 @@ pub fn Point.times(self, factor: F64) -> Point { Point { x: @x * factor, y: @y *
 
 pub fn Point.length(self) -> F64 { @x.hypot(@y) }
 
+// Returns the angle from the positive x axis, from -180 to 180.
+pub fn Point.degrees(self) -> F64 { @y.atan2(@x).to_degrees() }
+
+// Turns and scales a point about the origin, in the way that takes (1, 0) to `gain`.
+pub fn Point.turned(self, gain: Point) -> Point {
+  Point { x: gain.x * @x - gain.y * @y, y: gain.y * @x + gain.x * @y }
+}
+
 pub fn Point.is_finite(self) -> Bool {
   claim result == (@x.abs() < F64.infinity() and @y.abs() < F64.infinity())
 

@@ -45,13 +45,31 @@ fn median(take values: List<F64>) -> F64 {
 // Averages the samples in each short period. That lowers the noise, and keeps a burst of samples
 // from outweighing the rest.
 pub fn smooth(samples: [Sample]) -> List<Sample> {
-  samples.chunks_by(sample => sample.time.round_down(smoothing_period)).map(run => {
-    start = run[0].time
-    Sample {
-      time: start + run.sum(sample => sample.time - start) / run.size,
-      position: point.mean(run.map(sample => sample.position)),
-    }
-  })
+  samples.chunks_by(sample => sample.time.round_down(smoothing_period)).map(run => mean(run))
+}
+
+pub fn mean(run: [Sample]) -> Sample {
+  require not run.is_empty()
+
+  start = run[0].time
+  Sample {
+    time: start + run.sum(sample => sample.time - start) / run.size,
+    position: point.mean(run.map(sample => sample.position)),
+  }
+}
+
+// Cuts the samples into runs of nearly the same size, or into single samples if they're too few.
+pub fn split(samples: [Sample], count: Int) -> List<[Sample]> {
+  claim every run in result { not run.is_empty() }
+
+  var runs = List<[Sample]>(), start = 0
+  for left in reverse 1..=min(count, samples.size) {
+    end = start + (samples.size - start) / left
+    runs.push(samples[start..end])
+    start = end
+  }
+
+  runs
 }
 
 pub spec fn moved_from(samples: [Sample], since: Duration, position: Point) -> Bool {

@@ -52,3 +52,11 @@ test "a smoothing period is 80 ms" {
   samples = [0ms, 79ms, 80ms, 159ms, 160ms].map(time => sample(time, 0.0, 0.0))
   expect smooth(samples).map(kept => kept.time) == [39500us, 119500us, 160ms]
 }
+
+test "splitting keeps every sample, in runs that differ in size by at most one" {
+  samples = List.filled_by(11, at => sample(1s * at, 0.0, 0.0))
+  (count, sizes) = each((1, "11"), (4, "2 3 3 3"), (99, "1 1 1 1 1 1 1 1 1 1 1"))
+  runs = split(samples, count)
+  expect runs.map(run => "{run.size}").join(" ") == sizes
+  expect runs.flat_map(run => copy run) == samples
+}

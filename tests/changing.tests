@@ -88,7 +88,8 @@ fn changing(
 test "on a shared orbit, a dot that was left seconds ago doesn't fire" {
   (count, options, first, second, change, due, end) = each(
     (24, Options {}, 9, 2, 6.8s, 14.4s, 15s),
-    (8, hand, 1, 4, 4.6s, 10.8s, 11s),
+    (8, hand, 1, 4, 4.6s, 11.4s, 12s),
+    (8, hand, 1, 4, 6.3s, 12.2s, 13s),
     (12, Options {}, 8, 4, 2.6s, 6.1s, 6.5s),
   )
 
@@ -116,7 +117,7 @@ test "a change on a shared orbit goes the same way when it's shifted and scaled"
 
 test "a little noise and some wild readings don't hide a change" (seed: u32) {
   selector = menu(8, hand, spacing: 0.0)
-  var inputs = with_noise(changing(selector, 1, 4, 4.6s, 11s), 0.02, seed)
+  var inputs = with_noise(changing(selector, 1, 4, 4.6s, 12s), 0.02, seed)
   for at in 0..inputs.size by 13 { inputs[at].position = Point { x: -40.0, y: 0.0 } }
   expect selected_ids(selector, inputs) == ["4"]
 }
