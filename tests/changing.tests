@@ -75,6 +75,30 @@ test "a change never selects a third dot, however close the orbits are" (count: 
   expect ids.last() == "{second}" and ids.all(id => id == "{first}" or id == "{second}")
 }
 
+fn flattened(inputs: [Input], height: F64) -> List<Input> {
+  inputs.map(input => {
+    Input { ..input, position: Point { ..input.position, y: input.position.y * height } }
+  })
+}
+
+test "a hand that changes dots in flattened circles doesn't get the one between their speeds" {
+  selector = menu(12, hand, spacing: 0.0)
+  inputs = follow(selector, 2, 0s, 8s, rate: 25) + follow(selector, 0, 8s, 25s, rate: 25)
+  expect selected_ids(selector, flattened(inputs, 0.8)).first() == "0"
+}
+
+test "nor does one that does so through noise" {
+  selector = menu(12, hand, spacing: 0.0)
+  inputs = follow(selector, 10, 25s, 31.9s, rate: 30) + follow(selector, 8, 31.9s, 50s, rate: 30)
+  expect selected_ids(selector, with_noise(inputs, 0.2, each(0..100))).first() == "8"
+}
+
+test "nor does a person with a short hold and the default speeds" {
+  selector = menu(12, Options { hold: 200ms }, spacing: 0.0)
+  inputs = follow(selector, 0, 30.6s, 32.3s, rate: 30) + follow(selector, 2, 32.3s, 36s, rate: 30)
+  expect selected_ids(selector, with_noise(inputs, 0.3, 3)).first() == "2"
+}
+
 fn changing(
   selector: Selector,
   first: Size,
