@@ -99,6 +99,34 @@ test "nor does a person with a short hold and the default speeds" {
   expect selected_ids(selector, with_noise(inputs, 0.3, 3)).first() == "2"
 }
 
+// The likeliest change to mislead is one near the middle of a window, between dots that go the same
+// way. A short hold and a low min_score let even a brief lead select.
+test "no change gets a dot that was never followed, whatever the options" (seed: u32) {
+  set_time_limit(120s)
+  var rng = random.new(seed)
+  options = Options {
+    ..each(Options {}, hand),
+    min_score: 0.7 + 0.15 * rng.float().powi(2),
+    hold: 1ms * rng.between(1, 26).pow(2),
+  }
+
+  count = rng.between(9, 12)
+  selector = menu(count, options, spacing: if rng.chance(0.7) { 0.0 } else { rng.float() })
+  way = selector.motions()[rng.below(count)].direction
+  same_way = List.filled_by(count, at => at).filter(at => selector.motions()[at].direction == way)
+  [first, second] = rng.sample(same_way, 2) else panic("expected two")
+  start = 1ms * rng.below(60_000)
+  change = start + selector.window() * rng.between(40, 90) / 100
+  end = change + selector.window() + options.hold + 1s
+  inputs = follow(selector, first, start, change, options.max_lag * rng.below(101) / 100, rate: 25)
+    + follow(selector, second, change, end, options.max_lag * rng.below(101) / 100, rate: 25)
+
+  seen = with_noise(flattened(inputs, 0.8 + 0.2 * rng.float()), 0.1 * F64(rng.between(0, 3)), seed)
+  ids = selected_ids(selector, seen)
+  expect not ids.is_empty()
+  expect ids.filter(id => id != "{first}" and id != "{second}") == []
+}
+
 fn changing(
   selector: Selector,
   first: Size,
