@@ -15,7 +15,7 @@ None.
 9. While my choice stays enabled, changes to the others never alter its dot, its confidence or when I get it, unless another is selected first.
 10. A dot never goes against the direction that its choice asks for.
 11. Looking from button to button selects nothing, within the limits that README.md gives.
-12. Within those limits, a changing lag doesn't get me a choice that I never followed.
+12. Within those limits, neither a changing lag nor a change of dot gets me a choice that I never followed.
 
 ## Other rules
 - A pause of more than 500 ms in the samples discards the evidence, and confidence shows as 0. A shorter one, such as a blink, doesn't, and counts as at most 100 ms of following.
@@ -26,6 +26,7 @@ None.
 - If `max_lag` covers more than 75 degrees at the fastest speed, a choice doesn't lead while every part of the window is within that lag of one other dot, give or take 20 degrees. The window is then long enough for a dot to gain 87 degrees more than that lag on one at the next speed.
 - A choice doesn't lead while the last second of input plainly follows another dot better than its own. "Plainly" means that the other dot, at any lag up to `max_lag`, leaves under a quarter as much of that second's motion unexplained. It takes about half a second of samples to tell. The choice's own dot may also be matched at the lag that the whole window shows, so being always a little late or early isn't taken for a change.
 - That rule can delay a follower whose circles are flattened, or whose pace swings, since a second of their input can be more like a faster or a slower dot.
+- A choice doesn't lead while some moment cuts the window into two runs that, taken together, are more like other dots than like its own. That can delay the second dot a little after a change, and a follower whose lag swings.
 - A sample far from the rest of the window is left out of the match. While over a third of the window is like that, no choice leads.
 - "Distinct" means a distinct combination of speed, direction and starting angle. Up to four choices share a speed, two each way and on opposite sides of their circles. No two share a starting angle.
 - A negative factor isn't a uniform scaling. It turns the input by half a turn, so it can select the opposite dot.

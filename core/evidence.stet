@@ -69,6 +69,11 @@ fn Rules.may_be_lag(self, shape: [Sample], followed: Motion) -> Bool {
   matching.may_trail_another(trace.smooth(shape), followed, @motions, @options.max_lag, parts)
 }
 
+// Returns whether the samples are more like a change between two other dots than like this one.
+fn Rules.is_change_around(self, shape: [Sample], followed: Motion) -> Bool {
+  matching.is_more_like_change(trace.smooth(shape), followed, @motions, @options.max_lag)
+}
+
 // A dot that the person has left can keep the best score for much of a window. Returns whether the
 // samples since a time plainly follow another dot better than this one.
 fn Rules.is_outdone(
@@ -92,6 +97,7 @@ fn Rules.leader(self, samples: [Sample], shape: [Sample], now: Duration) -> Size
   if @is_tie_around(shape, @motions[at]) { return none }
   if @may_be_lag(shape, @motions[at]) { return none }
   if @is_outdone(samples, shape, now - changing_span, @motions[at]) { return none }
+  if @is_change_around(shape, @motions[at]) { return none }
   at
 }
 
@@ -103,6 +109,7 @@ spec fn Rules.is_leading(self, samples: [Sample], now: Duration, at: Int) -> Boo
     and not @is_tie_around(shape, followed)
     and not @may_be_lag(shape, followed)
     and not @is_outdone(samples, shape, now - 1s, followed)
+    and not @is_change_around(shape, followed)
 }
 
 spec fn looks_elsewhere(samples: [Sample], now: Duration) -> Bool {

@@ -34,6 +34,10 @@ const min_resting_steps = 6
 // follower of another dot is at least 30 degrees outside it, in some part of the window.
 const lag_slack_degrees = 20.0
 
+// A run of input may circle a center of its own, but that's pulled toward the whole input's as if
+// by this many smoothed points. A short arc would otherwise fit almost any speed.
+const center_weight = 2.0
+
 // The turn and scale that best map a dot's path onto the input.
 data Fit {
   // Where that map takes the offset (1, 0).
@@ -52,13 +56,6 @@ data Fit {
 fn Fit.turn_degrees(self) -> F64 { @gain.degrees() }
 
 fn Fit.apply(self, offset: Point) -> Point { offset.turned(@gain) }
-
-// Returns where a sample is on the input's orbit, in a view that turns along with a dot. One who
-// follows that dot keeps still in it, at the angle of their lag.
-fn Fit.seen_with(self, motion: Motion, sample: Sample) -> Point {
-  dot = motion.offset_at(sample.time)
-  sample.position.minus(@center).turned(Point { x: dot.x, y: -dot.y })
-}
 
 // Returns none if the input or the dot stays in one place.
 fn fit(samples: [Sample], motion: Motion) -> Fit? {
@@ -100,8 +97,12 @@ fn fit_path(samples: [Sample], path: [Point]) -> Fit? {
 // to `max_lag` suits it best. Input that doesn't move scores 0.
 pub fn score(samples: [Sample], motion: Motion, max_lag: Duration) -> F64 {
   best = fit(samples, motion) else return 0.0
-  unexplained = max(degrees_past_lag(best.turn_degrees(), motion, max_lag), 0.0)
-  best.correlation * unexplained.to_radians().cos()
+  best.correlation * lag_factor(best.turn_degrees(), motion, max_lag)
+}
+
+// Returns how much of a match is left once its turn has to be one that lag explains.
+fn lag_factor(turn: F64, motion: Motion, max_lag: Duration) -> F64 {
+  max(degrees_past_lag(turn, motion, max_lag), 0.0).to_radians().cos()
 }
 
 // Returns how far a turn is outside those that lag explains, which is negative if it's inside.
@@ -153,7 +154,8 @@ pub fn may_trail_another(
   var turn = whole.turn_degrees(), angles = List<(Duration, F64)>()
   for part in trace.split(samples, parts) {
     seen = trace.mean(part.map(sample => {
-      Sample { ..sample, position: whole.seen_with(own, sample) }
+      on_orbit = sample.position.minus(whole.center)
+      Sample { ..sample, position: on_orbit.turned_back(own.offset_at(sample.time)) }
     }))
 
     turn += shortest_turn(seen.position.degrees() - turn)
@@ -200,6 +202,69 @@ pub fn has_lost_pace(samples: [Sample], since: Duration, motion: Motion) -> Bool
   recent = fit(samples.filter(sample => sample.time >= since), motion) else return true
   allowed = max(max_gain_change * whole.gain.length(), max_chance_change * recent.error)
   recent.gain.minus(whole.gain).length() > allowed
+}
+
+// A person who changes from a faster dot to a slower one has the mean of their speeds in a window,
+// so a third dot can score best. Returns whether there's a moment that cuts the input into two runs
+// which, taken together, are more like other motions than like `own`.
+pub fn is_more_like_change(
+  samples: [Sample],
+  own: Motion,
+  motions: [Motion],
+  max_lag: Duration,
+) -> Bool {
+  whole = fit(samples, own) else return false
+  before = rival_leads(samples, whole, own, motions, max_lag)
+  after = rival_leads(samples.reversed(), whole, own, motions, max_lag)
+  for count in 1..samples.size {
+    if before[count - 1] + after[samples.size - count - 1] > 0.0 { return true }
+  }
+
+  false
+}
+
+// For the run up to each sample, returns how much more of it the best other motion explains than
+// `own` does. Only the others are held to `max_lag`, since the score has judged that of `own`.
+fn rival_leads(
+  samples: [Sample],
+  whole: Fit,
+  own: Motion,
+  motions: [Motion],
+  max_lag: Duration,
+) -> List<F64> {
+  claim result.size == samples.size
+
+  var best = List.filled(samples.size, 0.0)
+  for other in motions {
+    if other == own { continue }
+    for at, match_so_far in running_matches(samples, whole.center, other) {
+      allowed = match_so_far.length() * lag_factor(match_so_far.degrees(), other, max_lag)
+      best[at] = max(best[at], allowed)
+    }
+  }
+
+  own_matches = running_matches(samples, whole.center, own)
+  List.filled_by(samples.size, at => best[at].powi(2) - own_matches[at].length().powi(2))
+}
+
+// Fits the dot's path to the run up to each sample. A match's angle is the fit's turn, and the
+// square of its length is how much of the run's motion that explains.
+fn running_matches(samples: [Sample], center: Point, motion: Motion) -> List<Point> {
+  claim result.size == samples.size
+
+  origin = Point { x: 0.0, y: 0.0 }
+  var inputs = origin, dots = origin, products = origin
+  List.filled_by(samples.size, at => {
+    input = samples[at].position.minus(center)
+    dot = motion.offset_at(samples[at].time)
+    inputs = inputs.plus(input)
+    dots = dots.plus(dot)
+    products = products.plus(input.turned_back(dot))
+
+    count = F64(at + 1)
+    covariance = products.minus(inputs.turned_back(dots).divided_by(count + center_weight))
+    covariance.divided_by((count - dots.length().powi(2) / (count + center_weight)).sqrt())
+  })
 }
 
 // Returns whether the input rests and jumps, where a follower's would glide. Eyes that read a round

@@ -181,3 +181,13 @@ test "nor does a follower who was resting at first" {
 
   expect not rests_and_jumps(samples, clockwise)
 }
+
+test "input is like a change if other dots explain it, and not if its own does" {
+  motions = [clockwise, counterclockwise, opposite, slower, faster]
+  results = [(faster, slower), (slower, faster), (clockwise, clockwise)].map(((first, second)) => {
+    samples = following(first, 0s)[..20] + following(second, 0s)[20..]
+    is_more_like_change(samples, clockwise, motions, 250ms)
+  })
+
+  expect results == [true, true, false]
+}

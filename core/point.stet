@@ -17,6 +17,9 @@ pub fn Point.turned(self, gain: Point) -> Point {
   Point { x: gain.x * @x - gain.y * @y, y: gain.y * @x + gain.x * @y }
 }
 
+// The same, but turning the other way.
+pub fn Point.turned_back(self, gain: Point) -> Point { @turned(Point { x: gain.x, y: -gain.y }) }
+
 pub fn Point.is_finite(self) -> Bool {
   claim result == (@x.abs() < F64.infinity() and @y.abs() < F64.infinity())
 

@@ -140,8 +140,8 @@ fn changing(
 test "on a shared orbit, a dot that was left seconds ago doesn't fire" {
   (count, options, first, second, change, due, end) = each(
     (24, Options {}, 9, 2, 6.8s, 14.4s, 15s),
-    (8, hand, 1, 4, 4.6s, 11.4s, 12s),
-    (8, hand, 1, 4, 6.3s, 12.2s, 13s),
+    (8, hand, 1, 4, 4.6s, 11.6s, 12s),
+    (8, hand, 1, 4, 6.3s, 12.7s, 13s),
     (12, Options {}, 8, 4, 2.6s, 6.1s, 6.5s),
   )
 
