@@ -555,6 +555,16 @@ pub fn Selector.observe(edit self, time: Duration, position: Point) -> Text? fai
     trace.moved_from((old self).samples(), time - 400ms, position)
   }
 
+  // Once it has been exactly still for 400 ms, every confidence fades, whichever choice leads.
+  claim if succeeds and result is none and (old self).judged_to() is some(before) {
+    if @judged_to() == time and trace.stayed_at(@samples(), time - 400ms, position) {
+      every at in 0..@choices.size {
+        old @latest_time == time
+          or @held(at) == max((old self).held(at) - min(time - before, 100ms) * 2, 0s)
+      }
+    }
+  }
+
   claim if (old self).has_only_seen(position) { @has_only_seen(position) }
   claim every since: Duration {
     if (old self).is_still_since(since, position) { @is_still_since(since, position) }

@@ -76,6 +76,11 @@ pub spec fn moved_from(samples: [Sample], since: Duration, position: Point) -> B
   any sample in samples { sample.time >= since and sample.position != position }
 }
 
+// Says that the input was at a position by some time, and has been at no other since.
+pub spec fn stayed_at(samples: [Sample], since: Duration, position: Point) -> Bool {
+  any rest in samples { rest.time <= since and not moved_from(samples, rest.time, position) }
+}
+
 // Returns whether the samples since a time are at more than one position.
 pub fn has_moved(samples: [Sample], since: Duration) -> Bool {
   claim result == (samples.last() is some(newest) and moved_from(samples, since, newest.position))

@@ -1,7 +1,8 @@
 // Keeping exactly still cancels a choice that was nearly selected.
 
-import ../pursuit { Point }
-import ./visitor { feed, follow, hand, menu, record }
+import random
+import ../pursuit { Options, Point }
+import ./visitor { any_options, feed, follow, hand, menu, record }
 
 test "a hand that stops loses its confidence, and moving off doesn't finish the selection" {
   var selector = menu(24, hand, spacing: 0.0)
@@ -20,6 +21,28 @@ test "a hand that stops loses its confidence, and moving off doesn't finish the 
     expect selector.observe(input.time, input.position) is none or input.time <= stop + 400ms
     if stop + 1s <= input.time <= moving_off {
       expect selector.dots(input.time).sum(dot => dot.confidence) == 0.0
+    }
+  }
+}
+
+// The hold is too long to finish, so that there's confidence to lose.
+test "confidence fades from 400 ms after any stop, even among stray readings" (seed: u32) {
+  var rng = random.new(seed)
+  options = Options { ..each(hand, any_options(edit rng)), hold: 10s }
+  var selector = menu(rng.between(2, 8), options)
+  at = rng.below(selector.choices.size)
+  stop = (selector.window() + 1ms * rng.between(200, 1000)).round_up(40ms)
+  followed = follow(selector, at, 0s, stop + 40ms, options.max_lag / 2, rate: 25)
+  expect feed(edit selector, followed) == [] and selector.dots(stop)[at].confidence > 0.0
+
+  // At 25 Hz, every sample is judged.
+  var rest = record(stop + 40ms, stop + 1.4s, _ => followed[followed.size - 1].position, rate: 25)
+  if rng.chance(0.5) { rest[rng.below(8)].position = Point { x: -400.0, y: 0.0 } }
+  for input in rest {
+    before = selector.dots(input.time)[at].confidence
+    expect selector.observe(input.time, input.position) is none
+    if input.time >= stop + 400ms {
+      expect selector.dots(input.time)[at].confidence.is_near(max(before - 0.008, 0.0), 1e-9)
     }
   }
 }
