@@ -16,12 +16,13 @@ None.
 10. A dot never goes against the direction that its choice asks for.
 11. Looking from button to button selects nothing, within the limits that README.md gives.
 12. Within those limits, neither a changing lag nor a change of dot gets me a choice that I never followed.
+13. Keeping exactly still cancels a choice that I had nearly selected.
 
 ## Other rules
 - A pause of more than 500 ms in the samples discards the evidence, and confidence shows as 0. A shorter one, such as a blink, doesn't, and counts as at most 100 ms of following.
 - A choice that was nearly selected can still fire just after the input stops, but never after 400 ms if it's exactly still. Speeds below 60 degrees a second are refused, since noise would hide a stop for too long.
 - A sample with the same time as the one before it is ignored.
-- Confidence stays at 0 until there's a full window of input. It grows only for the clear leader, while the newest input keeps pace with its dot. It fades twice as fast once the choice stops leading, or the input has been far from the rest of the window for over 100 ms, and every choice's is 0 after a selection.
+- Confidence stays at 0 until there's a full window of input. It grows only for the clear leader, while the newest input keeps pace with its dot. It fades twice as fast once the choice stops leading, or the input has been far from the rest of the window for over 100 ms, or exactly still for 400 ms apart from strays. Every choice's is 0 after a selection.
 - A choice doesn't lead while the input is more like a point between the next slower and next faster dots than like its own dot. That's a near tie between those two.
 - If `max_lag` covers more than 75 degrees at the fastest speed, a choice doesn't lead while every part of the window is within that lag of one other dot, give or take 20 degrees. The window is then long enough for a dot to gain 87 degrees more than that lag on one at the next speed.
 - A choice doesn't lead while the last second of input plainly follows another dot better than its own. "Plainly" means that the other dot, at any lag up to `max_lag`, leaves under a quarter as much of that second's motion unexplained. It takes about half a second of samples to tell. The choice's own dot may also be matched at the lag that the whole window shows, so being always a little late or early isn't taken for a change.

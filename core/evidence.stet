@@ -116,6 +116,11 @@ spec fn looks_elsewhere(samples: [Sample], now: Duration) -> Bool {
   trace.normalize(samples).last() is some(kept) and now - kept.time > 100ms
 }
 
+spec fn keeps_still(samples: [Sample], newest: Sample) -> Bool {
+  trace.stayed_at(samples, newest.time - 400ms, newest.position)
+    or trace.has_stopped(trace.normalize(samples), newest.time - 400ms)
+}
+
 spec fn Rules.keeps_following(self, samples: [Sample], at: Int) -> Bool {
   shape = trace.normalize(samples)
   samples.last() is some(newest)
@@ -208,8 +213,8 @@ pub fn Evidence.add(edit self, sample: Sample, rules: Rules) -> Size? {
   claim if result is not none { trace.normalize(@samples).size * 3 >= @samples.size * 2 }
 
   // Only the clear leader gains. It gains the time since the last judgment, up to 100 ms, and the
-  // others lose twice that. So does the leader, once the person is looking elsewhere. No time
-  // counts for a motion until it has been admitted, and its wait is over.
+  // others lose twice that. So does the leader, once the person is looking elsewhere or keeping
+  // still. No time counts for a motion until it has been admitted, and its wait is over.
   spec is_judged = sample.time - old @judged_to >= 40ms
   spec counted = min(sample.time - old @judged_to, 100ms)
 
@@ -218,7 +223,8 @@ pub fn Evidence.add(edit self, sample: Sample, rules: Rules) -> Size? {
   claim every at, held in old @held {
     if is_judged
         and rules.is_leading(@samples, sample.time, at)
-        and not looks_elsewhere(@samples, sample.time) {
+        and not looks_elsewhere(@samples, sample.time)
+        and not keeps_still(@samples, sample) {
       if rules.keeps_following(@samples, at) and @counts_from[at] is some(start) {
         @held[at] == held + min(counted, max(sample.time - start, 0s))
       } else {
@@ -257,7 +263,11 @@ pub fn Evidence.add(edit self, sample: Sample, rules: Rules) -> Size? {
   @samples.retain(kept => sample.time - kept.time <= rules.window)
 
   shape = trace.normalize(@samples)
-  leader = rules.leader(@samples, shape, sample.time)
+
+  // A rest hardly lowers the scores of a long window. It's still a rest if strays break it up.
+  rest_start = sample.time - stopping_span
+  is_still = trace.has_stopped(@samples, rest_start) or trace.has_stopped(shape, rest_start)
+  leader = if is_still { none } else { rules.leader(@samples, shape, sample.time) }
   credit = min(elapsed, max_credit)
 
   // Strays are left out of the match, so a choice can go on leading after the person has left it.

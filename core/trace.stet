@@ -78,7 +78,9 @@ pub spec fn moved_from(samples: [Sample], since: Duration, position: Point) -> B
 
 // Says that the input was at a position by some time, and has been at no other since.
 pub spec fn stayed_at(samples: [Sample], since: Duration, position: Point) -> Bool {
-  any rest in samples { rest.time <= since and not moved_from(samples, rest.time, position) }
+  any rest in samples {
+    rest.time <= since and not moved_from(samples, rest.time, position)
+  }
 }
 
 // Returns whether the samples since a time are at more than one position.
@@ -87,4 +89,14 @@ pub fn has_moved(samples: [Sample], since: Duration) -> Bool {
 
   newest = samples.last() else return false
   samples.any(sample => sample.time >= since and sample.position != newest.position)
+}
+
+// Returns whether the samples were at their newest position by a time, and have stayed there. That
+// takes a sample from then or before, so the first one after a blink isn't a stop.
+pub fn has_stopped(samples: [Sample], since: Duration) -> Bool {
+  claim result == (samples.last() is some(newest) and stayed_at(samples, since, newest.position))
+
+  earlier = samples.filter(sample => sample.time <= since)
+  rest = earlier.max_by(sample => sample.time) else return false
+  not has_moved(samples, rest.time)
 }

@@ -35,6 +35,14 @@ test "a blink counts as 100 ms of following, however long it is" {
   expect selector.dots(resumed)[3].confidence.is_near(0.3, 1e-9)
 }
 
+test "the longest blink doesn't count as keeping still" {
+  var selector = menu(4)
+  expect feed(edit selector, follow(selector, 3, 0s, 2040ms, rate: 25)).is_empty()
+  before = selector.dots(2s)[3].confidence
+  expect feed(edit selector, follow(selector, 3, 2.5s, 2540ms, rate: 25)).is_empty()
+  expect selector.dots(2.5s)[3].confidence == before
+}
+
 test "a blink can't finish a selection that had more than 100 ms to go" {
   selector = menu(4)
   inputs = follow(selector, 3, 0s, 2040ms, rate: 25) + follow(selector, 3, 2320ms, 3s, rate: 25)
