@@ -1,7 +1,8 @@
 // A tracker may give a stray reading at regular intervals, which can fall in step with the judging.
 
-import ../pursuit { Point }
-import ./visitor { Input, follow, menu, selected_ids }
+import random
+import ../pursuit { Options, Point }
+import ./visitor { Input, follow, hand, menu, selected_ids }
 
 fn with_strays(take inputs: List<Input>, first: Size, period: Size) -> List<Input> {
   for at in first..inputs.size {
@@ -16,4 +17,23 @@ test "regular strays don't keep a follower from their choice, whichever sample t
   (rate, period) = each((100, 4), (120, 5), (1000, 40))
   inputs = with_strays(follow(selector, 5, 0s, 3.5s, rate: rate), each(0..period), period)
   expect selected_ids(selector, inputs) == ["5"]
+}
+
+test "strays in any rhythm, up to a quarter of the input, cost less than a hold" (seed: u32) {
+  var rng = random.new(seed)
+  options = each(Options {}, hand)
+  selector = menu(4, options, spacing: 0.0)
+  at = rng.below(4)
+  start = 1ms * rng.below(60_000)
+  end = start + selector.window() + options.hold * 2
+  rate = rng.between(25, 250)
+  var inputs = follow(selector, at, start, end, rate: rate)
+
+  // Half of these periods are about a multiple of 20 ms, and so likely to fall in step.
+  burst = rng.between(1, max(rate / 100, 1))
+  drawn = if rng.chance(0.5) { rng.below(30) } else { (rate * rng.between(1, 5)).ceil_div(50) }
+  period = max(drawn, burst * 4)
+  first = rng.below(period)
+  for offset in 0..burst { inputs = with_strays(inputs, first + offset, period) }
+  expect selected_ids(selector, inputs) == ["{at}"]
 }
