@@ -28,7 +28,7 @@ None.
 - A choice doesn't lead while the last second of input plainly follows another dot better than its own. "Plainly" means that the other dot, at any lag up to `max_lag`, leaves under a quarter as much of that second's motion unexplained. It takes about half a second of samples to tell. The choice's own dot may also be matched at the lag that the whole window shows, so being always a little late or early isn't taken for a change.
 - That rule can delay a follower whose circles are flattened, or whose pace swings, since a second of their input can be more like a faster or a slower dot.
 - A choice doesn't lead while some moment cuts the window into two runs that, taken together, are more like other dots than like its own. That can delay the second dot a little after a change, and a follower whose lag swings.
-- A sample far from the rest of the window is left out of the match. While over a third of the window is like that, no choice leads.
+- A sample far from the rest of the window is left out of the match. If the newest samples are like that when the input is judged, the time that they cover isn't gained. While over a third of the window is like that, no choice leads.
 - "Distinct" means a distinct combination of speed, direction and starting angle. Up to four choices share a speed, two each way and on opposite sides of their circles. No two share a starting angle.
 - A negative factor isn't a uniform scaling. It turns the input by half a turn, so it can select the opposite dot.
 - Following a dot all over again is fresh evidence, with no need to look away, so a choice repeats like a key that's held down.

@@ -112,8 +112,9 @@ spec fn Rules.is_leading(self, samples: [Sample], now: Duration, at: Int) -> Boo
     and not @is_change_around(shape, followed)
 }
 
-spec fn looks_elsewhere(samples: [Sample], now: Duration) -> Bool {
-  trace.normalize(samples).last() is some(kept) and now - kept.time > 100ms
+// How long it has been since the newest sample that isn't a stray.
+spec fn time_astray(samples: [Sample], now: Duration) -> Duration {
+  if trace.normalize(samples).last() is some(kept) { now - kept.time } else { 0s }
 }
 
 spec fn keeps_still(samples: [Sample], newest: Sample) -> Bool {
@@ -125,7 +126,6 @@ spec fn Rules.keeps_following(self, samples: [Sample], at: Int) -> Bool {
   shape = trace.normalize(samples)
   samples.last() is some(newest)
     and @motions.get(at) is some(followed)
-    and shape.last()?.time == newest.time
     and trace.moved_from(samples, newest.time - 400ms, newest.position)
     and matching.keeps_pace(shape, newest.time - @recent_span, followed)
     and not matching.has_lost_pace(shape, newest.time - 400ms, followed)
@@ -195,6 +195,7 @@ pub fn Evidence.withdraw_all_but(edit self, listed: [Size?]) {
 // Adds a sample that's later than the others, and returns the motion that it selects.
 pub fn Evidence.add(edit self, sample: Sample, rules: Rules) -> Size? {
   require @held.size == rules.motions.size
+  proved require every kept in @samples { kept.time <= sample.time }
 
   claim @ready_at == old @ready_at and @held.size == old @held.size
   claim @counts_from == old @counts_from
@@ -214,7 +215,8 @@ pub fn Evidence.add(edit self, sample: Sample, rules: Rules) -> Size? {
 
   // Only the clear leader gains. It gains the time since the last judgment, up to 100 ms, and the
   // others lose twice that. So does the leader, once the person is looking elsewhere or keeping
-  // still. No time counts for a motion until it has been admitted, and its wait is over.
+  // still. No time counts for a motion until it has been admitted, and its wait is over. Nor does
+  // the time since the newest sample that isn't a stray.
   spec is_judged = sample.time - old @judged_to >= 40ms
   spec counted = min(sample.time - old @judged_to, 100ms)
 
@@ -223,10 +225,11 @@ pub fn Evidence.add(edit self, sample: Sample, rules: Rules) -> Size? {
   claim every at, held in old @held {
     if is_judged
         and rules.is_leading(@samples, sample.time, at)
-        and not looks_elsewhere(@samples, sample.time)
+        and time_astray(@samples, sample.time) <= 100ms
         and not keeps_still(@samples, sample) {
       if rules.keeps_following(@samples, at) and @counts_from[at] is some(start) {
-        @held[at] == held + min(counted, max(sample.time - start, 0s))
+        @held[at]
+          == held + max(min(counted, sample.time - start) - time_astray(@samples, sample.time), 0s)
       } else {
         @held[at] == held
       }
@@ -271,7 +274,8 @@ pub fn Evidence.add(edit self, sample: Sample, rules: Rules) -> Size? {
   credit = min(elapsed, max_credit)
 
   // Strays are left out of the match, so a choice can go on leading after the person has left it.
-  has_left = shape.last() is some(kept) and sample.time - kept.time > max_glitch
+  straying = if shape.last() is some(kept) { sample.time - kept.time } else { 0s }
+  has_left = straying > max_glitch
 
   // Confidence fades and isn't dropped, so that a moment of noise only delays a selection.
   for at, edit held in @held {
@@ -280,16 +284,18 @@ pub fn Evidence.add(edit self, sample: Sample, rules: Rules) -> Size? {
 
   chosen = try leader
   counts_from = try @counts_from[chosen]
-  if sample.time <= counts_from { return none }
 
-  // The leader only gains while the input is moving with its dot. If the newest sample was
-  // dropped as a stray, the person may have looked away.
+  // If the newest samples were dropped as strays, the person may have looked away. The time before
+  // them still counts, or strays that came in step with the judging would block every gain.
+  gain = min(credit, sample.time - counts_from) - straying
+  if gain <= 0s { return none }
+
+  // The leader only gains while the input is moving with its dot.
   followed = rules.motions[chosen]
   if not trace.has_moved(@samples, sample.time - stopping_span) { return none }
-  if shape.last()?.time != sample.time { return none }
   if not matching.keeps_pace(shape, sample.time - rules.recent_span, followed) { return none }
   if matching.has_lost_pace(shape, sample.time - stopping_span, followed) { return none }
 
-  @held[chosen] += min(credit, sample.time - counts_from)
+  @held[chosen] += gain
   if @held[chosen] >= rules.options.hold { chosen } else { none }
 }

@@ -15,6 +15,9 @@ pub data Sample { time: Duration, position: Point }
 // single position, or if over a third are strays.
 pub fn normalize(samples: [Sample]) -> List<Sample> {
   claim result.is_empty() or result.size * 3 >= samples.size * 2
+  claim every kept in result {
+    any sample in samples { sample.time == kept.time }
+  }
 
   if samples.is_empty() { return [] }
 
