@@ -1,4 +1,5 @@
 # Reviews
+Each review describes the code at its own commit. Bugs 1 to 4 have since been fixed, and so has moving off after an exact stop.
 
 ## 2027-01-09, at 00147f3
 I tried the package through callers that aren't committed. All people are simulated. Below, `menu(n)` is `Selector.new` with the ids "0" to "n-1" and a radius of 1, and "hand" is README.md's `Options { slowest: 90, fastest: 180, max_lag: 700ms }`.

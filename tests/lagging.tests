@@ -35,6 +35,17 @@ test "and one who catches up from far behind, whichever dot they follow" {
   expect_own_choice(selector, each(0..12), Ramp { first: 700ms, last: 100ms, length: 7s })
 }
 
+test "a long lag makes selection as slow as README.md says" {
+  (options, tenths) = each(
+    (hand, [39, 78, 125, 267]),
+    (Options { max_lag: 600ms }, [29, 74, 118, 252]),
+    (Options { max_lag: 1s }, [39, 104, 168, 362]),
+  )
+
+  times = [4, 8, 12, 24].map(count => menu(count, options).window() + options.hold)
+  expect times.map(time => (time + 50ms) / 100ms) == tenths
+}
+
 // Wide changes are the likeliest to mislead, so most of these take most of what's allowed. A short
 // hold and a low min_score let even a brief lead select.
 test "no even change of an allowed lag gets another choice, whenever it comes" (seed: u32) {
