@@ -2,7 +2,7 @@
 // while.
 
 import random
-import ../pursuit { Options, Selector }
+import ../pursuit { Options, Point, Selector }
 import ./visitor { Input, hand, menu, record, selected_ids, with_noise }
 
 // A lag that changes evenly from `first` to `last`, and then stays.
@@ -77,4 +77,16 @@ test "no even change of an allowed lag gets another choice, whenever it comes" (
   end = ramp.start + ramp.length + selector.window() + options.hold + 1s
   inputs = with_noise(trailing(selector, at, ramp, end, 25), 0.1 * F64(rng.between(0, 2)), seed)
   expect Set.of(selected_ids(selector, inputs)).keys() == ["{at}"]
+}
+
+// Keeps to one spot until a time, so that the window starts with input that's like no dot's.
+fn after_a_look(inputs: [Input], spot: Point, until: Duration) -> List<Input> {
+  inputs.map(input => if input.time < until { Input { ..input, position: spot } } else { input })
+}
+
+test "a person who looks at the button first, and then falls behind, gets their own choice" {
+  selector = menu(8, Options { max_lag: 1s }, spacing: 0.0)
+  ramp = Ramp { first: 0s, last: 1s, start: 2.4s, length: 7.5s }
+  inputs = after_a_look(trailing(selector, 3, ramp, 22s, 25), Point { x: 0.0, y: 0.0 }, ramp.start)
+  expect selected_ids(selector, inputs) == ["3"]
 }
