@@ -90,3 +90,23 @@ test "a person who looks at the button first, and then falls behind, gets their 
   inputs = after_a_look(trailing(selector, 3, ramp, 22s, 25), Point { x: 0.0, y: 0.0 }, ramp.start)
   expect selected_ids(selector, inputs) == ["3"]
 }
+
+test "so does one who looks anywhere near it, for any time" (seed: u32) {
+  set_time_limit(120s)
+  var rng = random.new(seed)
+  options = Options {
+    ..each(hand, Options { max_lag: 1s }),
+    min_score: 0.7 + 0.15 * rng.float(),
+    hold: 300ms,
+  }
+
+  selector = menu(rng.between(5, 8), options, spacing: 0.0)
+  at = rng.below(selector.choices.size)
+  (first, last) = if rng.chance(0.5) { (0s, options.max_lag) } else { (options.max_lag, 0s) }
+  start = selector.window() * rng.between(5, 40) / 100
+  ramp = Ramp { first, last, start, length: selector.window() * rng.between(50, 90) / 100 }
+  spot = Point { x: rng.normal(), y: rng.normal() }.times(rng.float())
+  end = start + ramp.length + selector.window() + options.hold + 1s
+  inputs = after_a_look(trailing(selector, at, ramp, end, 25), spot, start)
+  expect Set.of(selected_ids(selector, with_noise(inputs, 0.2, seed))).keys() == ["{at}"]
+}
