@@ -24,7 +24,7 @@ None.
 - A sample with the same time as the one before it is ignored.
 - Confidence stays at 0 until there's a full window of input. It grows only for the clear leader, while the newest input keeps pace with its dot. It fades twice as fast once the choice stops leading, or the input has been far from the rest of the window for over 100 ms, or exactly still for 400 ms apart from strays. Every choice's is 0 after a selection.
 - A choice doesn't lead while the input is more like a point between the next slower and next faster dots than like its own dot. That's a near tie between those two.
-- If `max_lag` covers more than 75 degrees at the fastest speed, a choice doesn't lead while every part of the window is within that lag of one other dot, give or take 20 degrees. The window is then long enough for a dot to gain 87 degrees more than that lag on one at the next speed.
+- If `max_lag` covers more than 75 degrees at the fastest speed, a choice doesn't lead while every part of the window that keeps pace with it is within that lag of one other dot, give or take 20 degrees. The window is then long enough for a dot to gain 87 degrees more than that lag on one at the next speed.
 - A choice doesn't lead while the last second of input plainly follows another dot better than its own. "Plainly" means that the other dot, at any lag up to `max_lag`, leaves under a quarter as much of that second's motion unexplained. It takes about half a second of samples to tell. The choice's own dot may also be matched at the lag that the whole window shows, so being always a little late or early isn't taken for a change.
 - That rule can delay a follower whose circles are flattened, or whose pace swings, since a second of their input can be more like a faster or a slower dot.
 - A choice doesn't lead while some moment cuts the window into two runs that, taken together, are more like other dots than like its own. That can delay the second dot a little after a change, and a follower whose lag swings.

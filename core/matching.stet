@@ -57,6 +57,11 @@ fn Fit.turn_degrees(self) -> F64 { @gain.degrees() }
 
 fn Fit.apply(self, offset: Point) -> Point { offset.turned(@gain) }
 
+// Returns whether the gain of a part of the input is close enough to this one to keep pace with it.
+fn Fit.is_near(self, gain: Point) -> Bool {
+  gain.minus(@gain).length() <= max_gain_change * @gain.length()
+}
+
 // Returns none if the input or the dot stays in one place.
 fn fit(samples: [Sample], motion: Motion) -> Fit? {
   fit_path(samples, samples.map(sample => motion.offset_at(sample.time)))
@@ -139,8 +144,8 @@ pub fn follows_another(
 }
 
 // A person who falls behind their dot, or catches up, can keep to another's speed for most of a
-// window. Returns whether the input, which is most like `own`, stays within `max_lag` of one of the
-// other motions in each of its parts.
+// window. Returns whether one of the other motions is within `max_lag` of the input in every part
+// of it that keeps pace with `own`.
 pub fn may_trail_another(
   samples: [Sample],
   own: Motion,
@@ -150,15 +155,18 @@ pub fn may_trail_another(
 ) -> Bool {
   whole = fit(samples, own) else return false
 
-  // Whole turns are counted, since a long lag can cover several.
-  var turn = whole.turn_degrees(), angles = List<(Duration, F64)>()
+  var angles = List<(Duration, F64)>()
   for part in trace.split(samples, parts) {
     seen = trace.mean(part.map(sample => {
       on_orbit = sample.position.minus(whole.center)
       Sample { ..sample, position: on_orbit.turned_back(own.offset_at(sample.time)) }
     }))
 
-    turn += shortest_turn(seen.position.degrees() - turn)
+    // A look elsewhere is within no dot's lag, but it doesn't speak for `own`. Nor does a rest at a
+    // spot that `own` happens to pass.
+    if not whole.is_near(seen.position) { continue }
+    if part.size >= min_points_to_compare and whole.is_lost_in(part, own) { continue }
+    turn = whole.turn_degrees() + seen.position.turned_back(whole.gain).degrees()
     angles.push((seen.time, own.degrees_at(seen.time) + turn))
   }
 
@@ -168,9 +176,10 @@ pub fn may_trail_another(
   })
 }
 
+// The turns aren't wrapped, since a long lag can cover more than a circle.
 fn are_within_lag(turns: [F64], motion: Motion, max_lag: Duration) -> Bool {
-  low = turns.min() else return false
-  high = turns.max() else return false
+  low = turns.min() else return true
+  high = turns.max() else return true
   degrees_past_lag((low + high) / 2.0, motion, max_lag) + (high - low) / 2.0 <= lag_slack_degrees
 }
 
@@ -192,16 +201,20 @@ pub fn is_more_like_blend(samples: [Sample], a: Motion, b: Motion, third: Motion
 pub fn keeps_pace(samples: [Sample], since: Duration, motion: Motion) -> Bool {
   whole = fit(samples, motion) else return false
   recent = fit(samples.filter(sample => sample.time >= since), motion) else return false
-  recent.gain.minus(whole.gain).length() <= max_gain_change * whole.gain.length()
+  whole.is_near(recent.gain)
 }
 
 // Returns whether the input since a time has fallen out of pace by more than its noise can explain.
 // Unlike keeps_pace, this suits a span in which a slow dot moves very little.
 pub fn has_lost_pace(samples: [Sample], since: Duration, motion: Motion) -> Bool {
   whole = fit(samples, motion) else return true
-  recent = fit(samples.filter(sample => sample.time >= since), motion) else return true
-  allowed = max(max_gain_change * whole.gain.length(), max_chance_change * recent.error)
-  recent.gain.minus(whole.gain).length() > allowed
+  whole.is_lost_in(samples.filter(sample => sample.time >= since), motion)
+}
+
+fn Fit.is_lost_in(self, part: [Sample], motion: Motion) -> Bool {
+  alone = fit(part, motion) else return true
+  allowed = max(max_gain_change * @gain.length(), max_chance_change * alone.error)
+  alone.gain.minus(@gain).length() > allowed
 }
 
 // A person who changes from a faster dot to a slower one has the mean of their speeds in a window,

@@ -91,6 +91,7 @@ test "a person who looks at the button first, and then falls behind, gets their 
   expect selected_ids(selector, inputs) == ["3"]
 }
 
+// A long search finds about one seed in 10,000 where the look passes for following. See README.md.
 test "so does one who looks anywhere near it, for any time" (seed: u32) {
   set_time_limit(120s)
   var rng = random.new(seed)
