@@ -3,7 +3,8 @@
 import random
 import ../pursuit { Options, Point, Selector }
 import ./visitor {
-  Count, Input, any_options, follow, menu, moved, record, selected_ids, with_noise,
+  Count, Input, Selection, selections, any_options, follow, menu, moved, record, selected_ids,
+  with_noise,
 }
 
 // To stare is to keep still through a noisy tracker, and to freeze is to repeat one reading.
@@ -114,4 +115,22 @@ test "so does a visit that's tracked in coarse pixels" (
   scale = 2.0.powi(power)
   offset = Point { x: F64(shift), y: 7.0 }.times(scale)
   expect shown(selector, moved(inputs, scale, offset)) == shown(selector, inputs)
+}
+
+test "input that's turned by 20 degrees either way selects the same choice on time" {
+  selector = menu(8, spacing: 0.0)
+  at = each(0..8)
+  angle = each(20.0, -20.0).to_radians()
+  inputs = follow(selector, at, 0s, 3s, rate: 50).map(input => {
+    Input { ..input, position: input.position.turned(Point { x: angle.cos(), y: angle.sin() }) }
+  })
+
+  expect selections(selector, inputs) == [Selection { time: 2.32s, id: "{at}" }]
+}
+
+test "a negative factor turns the input by half a turn, and selects the opposite dot" {
+  selector = menu(8, spacing: 0.0)
+  at = each(0..8)
+  inputs = moved(follow(selector, at, 0s, 3s, rate: 50), -1.0, Point { x: 0.0, y: 0.0 })
+  expect selections(selector, inputs) == [Selection { time: 2.32s, id: "{(at + 4) % 8}" }]
 }

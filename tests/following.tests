@@ -205,3 +205,13 @@ test "a follower whose input drifts or is flattened gets their choice" {
 
   expect selected_ids(selector, inputs) == ["{at}"]
 }
+
+test "a follower whose samples are unevenly spaced gets their choice on time" {
+  selector = menu(8, spacing: 0.0)
+  inputs = List.filled_by(100, step => {
+    time = 90ms * (step / 3) + [0ms, 5ms, 20ms][step % 3]
+    Input { time, position: selector.dots(time - 100ms)[3].position }
+  })
+
+  expect selections(selector, inputs) == [Selection { time: 2.34s, id: "3" }]
+}

@@ -3,7 +3,7 @@
 
 import random
 import ../pursuit { Options, Point, Selector }
-import ./visitor { Input, hand, menu, record, selected_ids, with_noise }
+import ./visitor { Input, Selection, hand, menu, record, selected_ids, selections, with_noise }
 
 // A lag that changes evenly from `first` to `last`, and then stays.
 data Ramp { first: Duration, last: Duration, start: Duration = 0s, length: Duration }
@@ -89,6 +89,14 @@ test "a person who looks at the button first, and then falls behind, gets their 
   ramp = Ramp { first: 0s, last: 1s, start: 2.4s, length: 7.5s }
   inputs = after_a_look(trailing(selector, 3, ramp, 22s, 25), Point { x: 0.0, y: 0.0 }, ramp.start)
   expect selected_ids(selector, inputs) == ["3"]
+}
+
+// The dot passes this spot, but a rest there mustn't rule out the other dots.
+test "a rest on the orbit doesn't hasten the selection of a hand that then catches up" {
+  selector = menu(8, hand, spacing: 0.0)
+  ramp = Ramp { first: 700ms, last: 0s, start: 2.5s, length: 7.5s }
+  inputs = after_a_look(trailing(selector, 0, ramp, 12s, 50), Point { x: 0.0, y: 1.0 }, ramp.start)
+  expect selections(selector, inputs).first() == Selection { time: 10.9s, id: "0" }
 }
 
 // A long search finds about one seed in 10,000 where the look passes for following. See README.md.

@@ -104,3 +104,13 @@ test "nor is one whose tracker repeats each reading for 100 ms, or whose eyes ke
 
   expect selections(selector, inputs).map(selection => selection.id) == ["{at}"]
 }
+
+// The jitter hides these rests from the shorter of the two spans that steps are measured over.
+test "long rests through a jittery tracker select nothing, even with slow dots" {
+  var inputs = gaze(List.filled_by(32, step => Rest { spot: on_ring(step, 8), length: 500ms }), 50)
+  for at, edit input in inputs {
+    input.position.x += if at % 2 == 0 { 0.5 } else { -0.5 }
+  }
+
+  expect selections(menu(4, hand, spacing: 0.0), inputs) == []
+}

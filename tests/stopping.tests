@@ -2,7 +2,7 @@
 
 import random
 import ../pursuit { Options, Point }
-import ./visitor { any_options, feed, follow, hand, menu, record }
+import ./visitor { Selection, any_options, feed, follow, hand, menu, record }
 
 test "a hand that stops loses its confidence, and moving off doesn't finish the selection" {
   var selector = menu(24, hand, spacing: 0.0)
@@ -45,4 +45,19 @@ test "confidence fades from 400 ms after any stop, even among stray readings" (s
       expect selector.dots(input.time)[at].confidence.is_near(max(before - 0.008, 0.0), 1e-9)
     }
   }
+}
+
+test "a stop of 800 ms takes away all confidence, and following again earns it back" {
+  var selector = menu(24, spacing: 0.0)
+  inputs = record(0s, 10s, time => {
+    seen = if 7.2s <= time < 8s { 7.2s } else { time }
+    selector.dots(seen - 100ms)[0].position
+  }, rate: 50)
+
+  expect feed(edit selector, inputs.filter(input => input.time <= 7.52s)) == []
+  expect selector.dots(7.52s)[0].confidence > 0.85
+  expect feed(edit selector, inputs.filter(input => 7.52s < input.time <= 7.92s)) == []
+  expect selector.dots(7.92s)[0].confidence == 0.0
+  expect feed(edit selector, inputs.filter(input => input.time > 7.92s))
+    == [Selection { time: 9.08s, id: "0" }]
 }

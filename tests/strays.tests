@@ -2,7 +2,7 @@
 
 import random
 import ../pursuit { Options, Point }
-import ./visitor { Input, follow, hand, menu, selected_ids }
+import ./visitor { Input, Selection, follow, hand, menu, selected_ids, selections }
 
 fn with_strays(take inputs: List<Input>, first: Size, period: Size) -> List<Input> {
   for at in first..inputs.size {
@@ -36,4 +36,11 @@ test "strays in any rhythm, up to a quarter of the input, cost less than a hold"
   first = rng.below(period)
   for offset in 0..burst { inputs = with_strays(inputs, first + offset, period) }
   expect selected_ids(selector, inputs) == ["{at}"]
+}
+
+test "regular strays only delay a follower if they fall on the samples that are judged" {
+  selector = menu(8, spacing: 0.0)
+  (first, time) = each((0, 2.56s), (1, 2.32s), (2, 2.32s), (3, 2.32s))
+  inputs = with_strays(follow(selector, 5, 0s, 3s, rate: 100), first, 4)
+  expect selections(selector, inputs) == [Selection { time, id: "5" }]
 }
