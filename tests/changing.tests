@@ -3,7 +3,8 @@
 import random
 import ../pursuit { Options, Point, Selector }
 import ./visitor {
-  Count, Input, feed, follow, hand, menu, moved, record, selected_ids, selections, with_noise,
+  Count, Input, Selection, feed, follow, hand, menu, moved, record, selected_ids, selections,
+  with_noise,
 }
 
 test "a person who changes dots gets the second, and its confidence starts from nothing" {
@@ -26,16 +27,18 @@ test "a person who changes dots gets the second, and its confidence starts from 
   panic("nothing was selected")
 }
 
-// In these, the first dot went on leading, since the input at the second was dropped as strays. It
-// kept its confidence, and was selected about a second after the person had left it.
+// The input at the second dot is dropped as strays at first, so the first dot keeps the best score.
 test "a dot that was nearly selected doesn't fire once the person has left it" {
-  (selector, first, second, start, change) =
-    each((menu(4), 2, 1, 2800ms, 5080ms), (menu(8, hand), 6, 7, 2200ms, 8240ms))
+  (count, options, first, second, start, change, end, due) = each(
+    (4, Options {}, 2, 1, 2.8s, 5.08s, 7.48s, 6.92s),
+    (8, hand, 6, 7, 2.2s, 9.96s, 18s, 16.36s),
+  )
 
-  inputs = follow(selector, first, start, change, rate: 25)
-    + follow(selector, second, change, change + selector.window() + 800ms, rate: 25)
-
-  expect selected_ids(selector, inputs) == ["{second}"]
+  var selector = menu(count, options)
+  expect feed(edit selector, follow(selector, first, start, change, rate: 25)) == []
+  expect selector.dots(change)[first].confidence > 0.85
+  expect feed(edit selector, follow(selector, second, change, end, rate: 25))
+    == [Selection { time: due, id: "{second}" }]
 }
 
 test "after 100 ms of looking elsewhere, confidence fades twice as fast as it grew" {
