@@ -99,9 +99,11 @@ test "a rest on the orbit doesn't hasten the selection of a hand that then catch
   expect selections(selector, inputs).first() == Selection { time: 10.9s, id: "0" }
 }
 
-// A long search finds about one seed in 10,000 where the look passes for following. See README.md.
-test "so does one who looks anywhere near it, for any time" (seed: u32) {
+// The seeds are fixed, since the look passes for following with about one in 10,000, which is a
+// limit that README.md gives. The last one once got another choice.
+test "so does one who looks anywhere near it, for any time" {
   set_time_limit(120s)
+  seed = each(each(0..200), 793_293_755)
   var rng = random.new(seed)
   options = Options {
     ..each(hand, Options { max_lag: 1s }),
