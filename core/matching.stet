@@ -9,7 +9,7 @@ import ./trace { Sample }
 
 // How far the newest input's fit may be from the whole window's, as a share of the latter. Input
 // that has stopped is off by 1.
-const max_gain_change = 0.5
+const max_transform_change = 0.5
 
 // In standard errors. Noise alone hardly ever moves a fit this far.
 const max_chance_change = 3.0
@@ -40,26 +40,26 @@ const center_weight = 2.0
 
 // The turn and scale that best map a dot's path onto the input.
 data Fit {
-  // Where that map takes the offset (1, 0).
-  gain: Point,
+  // The turn and the scale, given as where they take the offset (1, 0).
+  transform: Point,
 
   // The middle of the input's orbit.
   center: Point,
 
-  // The gain's standard error, which is how far noise typically moves it.
+  // The transform's standard error, which is how far noise typically moves it.
   error: F64,
 
   // How much the mapped path is like the input, from 0 to 1.
   correlation: F64,
 }
 
-fn Fit.turn_degrees(self) -> F64 { @gain.degrees() }
+fn Fit.turn_degrees(self) -> F64 { @transform.degrees() }
 
-fn Fit.apply(self, offset: Point) -> Point { offset.turned(@gain) }
+fn Fit.apply(self, offset: Point) -> Point { offset.turned(@transform) }
 
-// Returns whether the gain of a part of the input is close enough to this one to keep pace with it.
-fn Fit.is_near(self, gain: Point) -> Bool {
-  gain.minus(@gain).length() <= max_gain_change * @gain.length()
+// Returns whether a part of the input has a transform that's close enough to this one.
+fn Fit.is_near(self, transform: Point) -> Bool {
+  transform.minus(@transform).length() <= max_transform_change * @transform.length()
 }
 
 // Returns none if the input or the dot stays in one place.
@@ -89,10 +89,10 @@ fn fit_path(samples: [Sample], path: [Point]) -> Fit? {
 
   // Rounding can take a perfect fit's correlation just over 1.
   noise_energy = input_energy * max(1.0 - correlation * correlation, 0.0)
-  gain = covariance.divided_by(path_energy)
+  transform = covariance.divided_by(path_energy)
   Fit {
-    gain,
-    center: input_middle.minus(path_middle.turned(gain)),
+    transform,
+    center: input_middle.minus(path_middle.turned(transform)),
     error: (noise_energy / F64(samples.size) / path_energy).sqrt(),
     correlation,
   }
@@ -166,7 +166,7 @@ pub fn may_trail_another(
     // spot that `own` happens to pass.
     if not whole.is_near(seen.position) { continue }
     if part.size >= min_points_to_compare and whole.is_lost_in(part, own) { continue }
-    turn = whole.turn_degrees() + seen.position.turned_back(whole.gain).degrees()
+    turn = whole.turn_degrees() + seen.position.turned_back(whole.transform).degrees()
     angles.push((seen.time, own.degrees_at(seen.time) + turn))
   }
 
@@ -201,7 +201,7 @@ pub fn is_more_like_blend(samples: [Sample], a: Motion, b: Motion, third: Motion
 pub fn keeps_pace(samples: [Sample], since: Duration, motion: Motion) -> Bool {
   whole = fit(samples, motion) else return false
   recent = fit(samples.filter(sample => sample.time >= since), motion) else return false
-  whole.is_near(recent.gain)
+  whole.is_near(recent.transform)
 }
 
 // Returns whether the input since a time has fallen out of pace by more than its noise can explain.
@@ -213,8 +213,8 @@ pub fn has_lost_pace(samples: [Sample], since: Duration, motion: Motion) -> Bool
 
 fn Fit.is_lost_in(self, part: [Sample], motion: Motion) -> Bool {
   alone = fit(part, motion) else return true
-  allowed = max(max_gain_change * @gain.length(), max_chance_change * alone.error)
-  alone.gain.minus(@gain).length() > allowed
+  allowed = max(max_transform_change * @transform.length(), max_chance_change * alone.error)
+  alone.transform.minus(@transform).length() > allowed
 }
 
 // A person who changes from a faster dot to a slower one has the mean of their speeds in a window,

@@ -80,7 +80,7 @@ fn resized_at_the_end(factor: F64) -> List<Sample> {
   })
 }
 
-// The whole fit's gain is (3 + factor) / 4, so the limits are at factors of 0.43 and 1.8.
+// The whole fit's scale is (3 + factor) / 4, so the limits are at factors of 0.43 and 1.8.
 test "input keeps pace while its newest part moves within half of how the whole does" {
   factors = [0.0, 0.4, 0.46, 1.0, 1.7, 1.9]
   expect factors.map(factor => keeps_pace(resized_at_the_end(factor), 1.5s, clockwise))

@@ -12,14 +12,14 @@ const max_lag_degrees_for_pairs = 120
 // Over less of a turn than this, an arc is too much like a straight line.
 const min_arc_degrees = 288.0
 
-// Within a window, a dot has to gain this much on one at the next speed. Their paths then have a
-// correlation of less than 0.8.
-const min_gain_degrees = 162.0
+// Within a window, dots at neighboring speeds have to separate by this much. Their paths then have
+// a correlation of less than 0.8.
+const min_separation_degrees = 162.0
 
-// A lag that changes makes up some of that gain, so there has to be this much more than it can.
-const min_gain_past_lag_degrees = 87
+// A lag that changes can undo some separation, so there has to be this much more than it can.
+const min_separation_past_lag_degrees = 87
 
-// The most that a dot needs to gain within one part of a window. See `lag_parts`.
+// The most separation that's needed within one part of a window. See `lag_parts`.
 const part_degrees = 27
 
 // Any shorter, and there are so few points that noise can match an orbit by chance.
@@ -80,23 +80,23 @@ pub fn neighbors(motions: [Motion], middle: Motion) -> (Motion, Motion)? {
 // Returns how much recent input has to be compared with the motions of `count` choices. More
 // choices need closer speeds, and those take longer to drift apart. So they do if the lag is long.
 pub fn window(count: Size, options: Options) -> Duration {
-  steady = max(arc_time(options), time_to_cover(min_gain_degrees, speed_step(count, options)))
+  steady = max(arc_time(options), time_to_cover(min_separation_degrees, speed_step(count, options)))
   steps = speed_count(count, options) - 1
-  max(steady, gain_past_lag(options) * steps / (options.fastest - options.slowest))
+  max(steady, separation_past_lag(options) * steps / (options.fastest - options.slowest))
 }
 
-// Returns the gain that a changing lag calls for, with a second for each degree. As a Duration, it
-// can't overflow however long the lag is.
-fn gain_past_lag(options: Options) -> Duration {
-  options.max_lag * options.fastest + 1s * min_gain_past_lag_degrees
+// Returns the separation that a changing lag calls for, with a second for each degree. As a
+// Duration, it can't overflow however long the lag is.
+fn separation_past_lag(options: Options) -> Duration {
+  options.max_lag * options.fastest + 1s * min_separation_past_lag_degrees
 }
 
 // Returns how many parts to cut a window into, to see how the lag changes across it. Returns none
-// if the lag is too short to need any more gain, since the scores then tell the dots apart.
+// if the lag is too short to need any more separation, since the scores then tell the dots apart.
 pub fn lag_parts(options: Options) -> Int? {
-  gain = gain_past_lag(options)
-  if gain.float_seconds() <= min_gain_degrees { return none }
-  gain / (1s * part_degrees) + 1
+  separation = separation_past_lag(options)
+  if separation.float_seconds() <= min_separation_degrees { return none }
+  separation / (1s * part_degrees) + 1
 }
 
 // Returns how much of the newest input shows whether a dot is still being followed.

@@ -39,7 +39,7 @@ test "the default lag doesn't lengthen it, and a hand's does by under a third" (
   expect steady <= window(count, hand) < steady * 4 / 3
 }
 
-test "no allowed lag makes up what one dot gains on another in a window" (
+test "no allowed lag can undo how far two dots separate in a window" (
   count: Count,
   drawn: Options,
   lag_ms: u16,
@@ -49,8 +49,8 @@ test "no allowed lag makes up what one dot gains on another in a window" (
   span = window(count, options)
   for motion in motions {
     for other in motions {
-      gain = (motion.degrees_in(span) - other.degrees_in(span)).abs()
-      expect gain == 0.0 or gain > other.degrees_in(options.max_lag).abs() + 86.9
+      separation = (motion.degrees_in(span) - other.degrees_in(span)).abs()
+      expect separation == 0.0 or separation > other.degrees_in(options.max_lag).abs() + 86.9
     }
   }
 }

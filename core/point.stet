@@ -12,13 +12,15 @@ pub fn Point.length(self) -> F64 { @x.hypot(@y) }
 // Returns the angle from the positive x axis, from -180 to 180.
 pub fn Point.degrees(self) -> F64 { @y.atan2(@x).to_degrees() }
 
-// Turns and scales a point about the origin, in the way that takes (1, 0) to `gain`.
-pub fn Point.turned(self, gain: Point) -> Point {
-  Point { x: gain.x * @x - gain.y * @y, y: gain.y * @x + gain.x * @y }
+// Turns and scales a point about the origin, in the way that takes (1, 0) to `transform`.
+pub fn Point.turned(self, transform: Point) -> Point {
+  Point { x: transform.x * @x - transform.y * @y, y: transform.y * @x + transform.x * @y }
 }
 
 // The same, but turning the other way.
-pub fn Point.turned_back(self, gain: Point) -> Point { @turned(Point { x: gain.x, y: -gain.y }) }
+pub fn Point.turned_back(self, transform: Point) -> Point {
+  @turned(Point { x: transform.x, y: -transform.y })
+}
 
 pub fn Point.is_finite(self) -> Bool {
   claim result == (@x.abs() < F64.infinity() and @y.abs() < F64.infinity())

@@ -18,7 +18,7 @@ pub proof fn all_are_unlike(count: Size, options: Options, span: Duration) {
 }
 
 spec fn is_long_enough(span: Duration, count: Size, options: Options) -> Bool {
-  Duration.from_float_seconds(min_gain_degrees / speed_step(count, options)) is some(needed)
+  Duration.from_float_seconds(min_separation_degrees / speed_step(count, options)) is some(needed)
     and span >= needed
 }
 
@@ -37,8 +37,8 @@ proof fn pair_is_unlike(count: Size, options: Options, span: Duration, a: Size, 
   step = speed_step(count, options)
   prove 1e-6 <= step <= 720.0
   if a % speeds != b % speeds {
-    rounds_to_a_microsecond(min_gain_degrees / step, span)
-    covers_the_gain(step, span.float_seconds())
+    rounds_to_a_microsecond(min_separation_degrees / step, span)
+    covers_the_separation(step, span.float_seconds())
     if a % speeds < b % speeds {
       levels_drift_apart(motions[a], motions[b], a % speeds, b % speeds, step, span, options)
     } else {
@@ -60,7 +60,7 @@ proof fn rounds_to_a_microsecond(seconds: F64, span: Duration) {
   claim span >= 0s and span.float_seconds() >= seconds - 1e-5
 }
 
-proof fn covers_the_gain(step: F64, seconds: F64) {
+proof fn covers_the_separation(step: F64, seconds: F64) {
   require 1e-6 <= step <= 720.0, 162.0 / step - 1e-5 <= seconds <= 1e13
 
   claim step * seconds >= 161.9
