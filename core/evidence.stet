@@ -2,8 +2,14 @@
 
 import ./decision
 import ./matching
+import ./misleading/halfway
+import ./misleading/lagging
+import ./misleading/leaving
+import ./misleading/reading
+import ./misleading/switching
 import ./motion { Motion }
 import ./options { Options }
+import ./pace
 import ./trace { Sample }
 
 // Judging at every sample would cost a fast tracker a lot, and tell it no more.
@@ -60,18 +66,18 @@ pub fn Rules.scores(self, shape: [Sample]) -> List<F64> {
 // that are next slower and next faster than this one.
 fn Rules.is_tie_around(self, shape: [Sample], middle: Motion) -> Bool {
   (slower, faster) = motion.neighbors(@motions, middle) else return false
-  matching.is_more_like_blend(trace.smooth(shape), slower, faster, middle)
+  halfway.is_more_like_blend(trace.smooth(shape), slower, faster, middle)
 }
 
 // Returns whether the samples could come from following another dot, with a lag that changes.
 fn Rules.may_be_lag(self, shape: [Sample], followed: Motion) -> Bool {
   parts = motion.lag_parts(@options) else return false
-  matching.may_trail_another(trace.smooth(shape), followed, @motions, @options.max_lag, parts)
+  lagging.may_trail_another(trace.smooth(shape), followed, @motions, @options.max_lag, parts)
 }
 
 // Returns whether the samples are more like a change between two other dots than like this one.
 fn Rules.is_change_around(self, shape: [Sample], followed: Motion) -> Bool {
-  matching.is_more_like_change(trace.smooth(shape), followed, @motions, @options.max_lag)
+  switching.is_more_like_switch(trace.smooth(shape), followed, @motions, @options.max_lag)
 }
 
 // A dot that the person has left can keep the best score for much of a window. Returns whether the
@@ -88,12 +94,12 @@ fn Rules.is_outdone(
   in_window = shape.filter(kept => kept.time >= since)
   alone = trace.normalize(samples.filter(kept => kept.time >= since))
   recent = trace.smooth(if alone.size > in_window.size { alone } else { in_window })
-  matching.follows_another(recent, trace.smooth(shape), followed, @motions, @options.max_lag)
+  leaving.follows_another(recent, trace.smooth(shape), followed, @motions, @options.max_lag)
 }
 
 fn Rules.leader(self, samples: [Sample], shape: [Sample], now: Duration) -> Size? {
   at = try decision.clear_leader(@scores(shape), @options.min_score)
-  if matching.rests_and_jumps(shape, @motions[at]) { return none }
+  if reading.rests_and_jumps(shape, @motions[at]) { return none }
   if @is_tie_around(shape, @motions[at]) { return none }
   if @may_be_lag(shape, @motions[at]) { return none }
   if @is_outdone(samples, shape, now - changing_span, @motions[at]) { return none }
@@ -105,7 +111,7 @@ spec fn Rules.is_leading(self, samples: [Sample], now: Duration, at: Int) -> Boo
   shape = trace.normalize(samples)
   decision.is_clear_leader(@scores(shape), at, @options.min_score)
     and @motions.get(at) is some(followed)
-    and not matching.rests_and_jumps(shape, followed)
+    and not reading.rests_and_jumps(shape, followed)
     and not @is_tie_around(shape, followed)
     and not @may_be_lag(shape, followed)
     and not @is_outdone(samples, shape, now - 1s, followed)
@@ -127,8 +133,8 @@ spec fn Rules.keeps_following(self, samples: [Sample], at: Int) -> Bool {
   samples.last() is some(newest)
     and @motions.get(at) is some(followed)
     and trace.moved_from(samples, newest.time - 400ms, newest.position)
-    and matching.keeps_pace(shape, newest.time - @recent_span, followed)
-    and not matching.has_lost_pace(shape, newest.time - 400ms, followed)
+    and pace.keeps_pace(shape, newest.time - @recent_span, followed)
+    and not pace.has_lost_pace(shape, newest.time - 400ms, followed)
 }
 
 // What one unbroken run of input has shown.
@@ -293,8 +299,8 @@ pub fn Evidence.add(edit self, sample: Sample, rules: Rules) -> Size? {
   // The leader only gains while the input is moving with its dot.
   followed = rules.motions[chosen]
   if not trace.has_moved(@samples, sample.time - stopping_span) { return none }
-  if not matching.keeps_pace(shape, sample.time - rules.recent_span, followed) { return none }
-  if matching.has_lost_pace(shape, sample.time - stopping_span, followed) { return none }
+  if not pace.keeps_pace(shape, sample.time - rules.recent_span, followed) { return none }
+  if pace.has_lost_pace(shape, sample.time - stopping_span, followed) { return none }
 
   @held[chosen] += gain
   if @held[chosen] >= rules.options.hold { chosen } else { none }

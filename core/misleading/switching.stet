@@ -1,0 +1,73 @@
+// A person who switches from a faster dot to a slower one has the mean of their speeds in a window,
+// so a third dot can score best.
+
+import ../matching { Fit, fit, lag_factor }
+import ../motion { Motion }
+import ../point { Point }
+import ../trace { Sample }
+
+// A run of input may circle a center of its own, but that's pulled toward the whole input's as if
+// by this many smoothed points. A short arc would otherwise fit almost any speed.
+const center_weight = 2.0
+
+// Returns whether there's a moment that cuts the input into two runs which, taken together, are
+// more like other motions than like `own`.
+pub fn is_more_like_switch(
+  samples: [Sample],
+  own: Motion,
+  motions: [Motion],
+  max_lag: Duration,
+) -> Bool {
+  whole = fit(samples, own) else return false
+  before = rival_leads(samples, whole, own, motions, max_lag)
+  after = rival_leads(samples.reversed(), whole, own, motions, max_lag)
+  for count in 1..samples.size {
+    if before[count - 1] + after[samples.size - count - 1] > 0.0 { return true }
+  }
+
+  false
+}
+
+// For the run up to each sample, returns how much more of it the best other motion explains than
+// `own` does. Only the others are held to `max_lag`, since the score has judged that of `own`.
+fn rival_leads(
+  samples: [Sample],
+  whole: Fit,
+  own: Motion,
+  motions: [Motion],
+  max_lag: Duration,
+) -> List<F64> {
+  claim result.size == samples.size
+
+  var best = List.filled(samples.size, 0.0)
+  for other in motions {
+    if other == own { continue }
+    for at, match_so_far in running_matches(samples, whole.center, other) {
+      allowed = match_so_far.length() * lag_factor(match_so_far.degrees(), other, max_lag)
+      best[at] = max(best[at], allowed)
+    }
+  }
+
+  own_matches = running_matches(samples, whole.center, own)
+  List.filled_by(samples.size, at => best[at].powi(2) - own_matches[at].length().powi(2))
+}
+
+// Fits the dot's path to the run up to each sample. A match's angle is the fit's turn, and the
+// square of its length is how much of the run's motion that explains.
+fn running_matches(samples: [Sample], center: Point, motion: Motion) -> List<Point> {
+  claim result.size == samples.size
+
+  origin = Point { x: 0.0, y: 0.0 }
+  var inputs = origin, dots = origin, products = origin
+  List.filled_by(samples.size, at => {
+    input = samples[at].position.minus(center)
+    dot = motion.offset_at(samples[at].time)
+    inputs = inputs.plus(input)
+    dots = dots.plus(dot)
+    products = products.plus(input.turned_back(dot))
+
+    count = F64(at + 1)
+    covariance = products.minus(inputs.turned_back(dots).divided_by(count + center_weight))
+    covariance.divided_by((count - dots.length().powi(2) / (count + center_weight)).sqrt())
+  })
+}
