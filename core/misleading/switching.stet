@@ -19,8 +19,8 @@ pub fn is_more_like_switch(
   max_lag: Duration,
 ) -> Bool {
   whole = fit(samples, own) else return false
-  before = rival_leads(samples, whole, own, motions, max_lag)
-  after = rival_leads(samples.reversed(), whole, own, motions, max_lag)
+  before = rival_advantages(samples, whole, own, motions, max_lag)
+  after = rival_advantages(samples.reversed(), whole, own, motions, max_lag)
   for count in 1..samples.size {
     if before[count - 1] + after[samples.size - count - 1] > 0.0 { return true }
   }
@@ -30,7 +30,7 @@ pub fn is_more_like_switch(
 
 // For the run up to each sample, returns how much more of it the best other motion explains than
 // `own` does. Only the others are held to `max_lag`, since the score has judged that of `own`.
-fn rival_leads(
+fn rival_advantages(
   samples: [Sample],
   whole: Fit,
   own: Motion,
@@ -54,20 +54,29 @@ fn rival_leads(
 
 // Fits the dot's path to the run up to each sample. A match's angle is the fit's turn, and the
 // square of its length is how much of the run's motion that explains.
+//
+// This is the least-squares fit of matching.stet, kept as running sums so that one pass fits every
+// run. Its transform is covariance / path_energy, which explains |covariance|^2 / path_energy of
+// the motion, so a match is covariance / sqrt(path_energy).
 fn running_matches(samples: [Sample], center: Point, motion: Motion) -> List<Point> {
   claim result.size == samples.size
 
   origin = Point { x: 0.0, y: 0.0 }
-  var inputs = origin, dots = origin, products = origin
+  var input_sum = origin, dot_sum = origin, product_sum = origin
   List.filled_by(samples.size, at => {
     input = samples[at].position.minus(center)
     dot = motion.offset_at(samples[at].time)
-    inputs = inputs.plus(input)
-    dots = dots.plus(dot)
-    products = products.plus(input.turned_back(dot))
+    input_sum = input_sum.plus(input)
+    dot_sum = dot_sum.plus(dot)
+    product_sum = product_sum.plus(input.turned_back(dot))
 
+    // Both of these are the sum of the products, less the part that the means account for. The
+    // means take in center_weight more points at the origin. Each dot has a length of 1, so the
+    // sum of their squares is their count.
     count = F64(at + 1)
-    covariance = products.minus(inputs.turned_back(dots).divided_by(count + center_weight))
-    covariance.divided_by((count - dots.length().powi(2) / (count + center_weight)).sqrt())
+    weight = count + center_weight
+    covariance = product_sum.minus(input_sum.turned_back(dot_sum).divided_by(weight))
+    path_energy = count - dot_sum.length().powi(2) / weight
+    covariance.divided_by(path_energy.sqrt())
   })
 }
