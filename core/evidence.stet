@@ -2,11 +2,11 @@
 
 import ./decision
 import ./matching
-import ./misleading/halfway
-import ./misleading/lagging
-import ./misleading/leaving
-import ./misleading/reading
-import ./misleading/switching
+import ./misleading/halfway { is_more_like_blend }
+import ./misleading/lagging { may_trail_another }
+import ./misleading/leaving { follows_another }
+import ./misleading/reading { rests_and_jumps }
+import ./misleading/switching { is_more_like_switch }
 import ./motion { Motion }
 import ./options { Options }
 import ./pace
@@ -25,7 +25,7 @@ const max_glitch = 100ms
 const stopping_span = 400ms
 
 // A choice doesn't lead while this much of the newest input plainly follows another dot.
-const changing_span = 1s
+const leaving_span = 1s
 
 // Fewer smoothed points than this can lie on an orbit by chance.
 const min_points = 12
@@ -49,73 +49,42 @@ pub fn Rules.new(count: Size, options: Options) -> Rules {
   }
 }
 
-// Returns how well the normalized samples match each motion, or no scores if they're too few.
-pub fn Rules.scores(self, shape: [Sample]) -> List<F64> {
-  claim result.size == if trace.smooth(shape).size < 12 { 0 } else { @motions.size }
+// Returns how well the smoothed points match each motion, or no scores if they're too few.
+fn Rules.scores(self, points: [Sample]) -> List<F64> {
+  claim result.size == if points.size < 12 { 0 } else { @motions.size }
   claim every at, score in result {
-    identical(score, matching.score(trace.smooth(shape), @motions[at], @options.max_lag))
+    identical(score, matching.score(points, @motions[at], @options.max_lag))
   }
 
-  points = trace.smooth(shape)
   if points.size < min_points { return [] }
   @motions.map(each_motion => matching.score(points, each_motion, @options.max_lag))
 }
 
-// A point halfway between two dots circles at the mean of their speeds, so a dot with that speed
-// can score well above both. Returns whether the samples are really such a tie between the dots
-// that are next slower and next faster than this one.
-fn Rules.is_tie_around(self, shape: [Sample], middle: Motion) -> Bool {
-  (slower, faster) = motion.neighbors(@motions, middle) else return false
-  halfway.is_more_like_blend(trace.smooth(shape), slower, faster, middle)
-}
-
-// Returns whether the samples could come from following another dot, with a lag that changes.
-fn Rules.may_be_lag(self, shape: [Sample], followed: Motion) -> Bool {
-  parts = motion.lag_parts(@options) else return false
-  lagging.may_trail_another(trace.smooth(shape), followed, @motions, @options.max_lag, parts)
-}
-
-// Returns whether the samples are more like a change between two other dots than like this one.
-fn Rules.is_change_around(self, shape: [Sample], followed: Motion) -> Bool {
-  switching.is_more_like_switch(trace.smooth(shape), followed, @motions, @options.max_lag)
-}
-
-// A dot that the person has left can keep the best score for much of a window. Returns whether the
-// samples since a time plainly follow another dot better than this one.
-fn Rules.is_outdone(
-  self,
-  samples: [Sample],
-  shape: [Sample],
-  since: Duration,
-  followed: Motion,
-) -> Bool {
-  // Samples at the new dot can be strays within the window, and those before or after a blink can
-  // be strays within the span. So this takes whichever view keeps more of them.
-  in_window = shape.filter(kept => kept.time >= since)
-  alone = trace.normalize(samples.filter(kept => kept.time >= since))
-  recent = trace.smooth(if alone.size > in_window.size { alone } else { in_window })
-  leaving.follows_another(recent, trace.smooth(shape), followed, @motions, @options.max_lag)
-}
-
 fn Rules.leader(self, samples: [Sample], shape: [Sample], now: Duration) -> Size? {
-  at = try decision.clear_leader(@scores(shape), @options.min_score)
-  if reading.rests_and_jumps(shape, @motions[at]) { return none }
-  if @is_tie_around(shape, @motions[at]) { return none }
-  if @may_be_lag(shape, @motions[at]) { return none }
-  if @is_outdone(samples, shape, now - changing_span, @motions[at]) { return none }
-  if @is_change_around(shape, @motions[at]) { return none }
+  points = trace.smooth(shape)
+  at = try decision.clear_leader(@scores(points), @options.min_score)
+  own = @motions[at]
+  if rests_and_jumps(shape, own) { return none }
+  if is_more_like_blend(points, own, @motions) { return none }
+  if may_trail_another(points, own, @motions, @options) { return none }
+
+  recent = trace.points_since(samples, shape, now - leaving_span)
+  if follows_another(recent, points, own, @motions, @options.max_lag) { return none }
+  if is_more_like_switch(points, own, @motions, @options.max_lag) { return none }
   at
 }
 
 spec fn Rules.is_leading(self, samples: [Sample], now: Duration, at: Int) -> Bool {
   shape = trace.normalize(samples)
-  decision.is_clear_leader(@scores(shape), at, @options.min_score)
-    and @motions.get(at) is some(followed)
-    and not reading.rests_and_jumps(shape, followed)
-    and not @is_tie_around(shape, followed)
-    and not @may_be_lag(shape, followed)
-    and not @is_outdone(samples, shape, now - 1s, followed)
-    and not @is_change_around(shape, followed)
+  points = trace.smooth(shape)
+  last_second = trace.points_since(samples, shape, now - 1s)
+  decision.is_clear_leader(@scores(points), at, @options.min_score)
+    and @motions.get(at) is some(own)
+    and not rests_and_jumps(shape, own)
+    and not is_more_like_blend(points, own, @motions)
+    and not may_trail_another(points, own, @motions, @options)
+    and not follows_another(last_second, points, own, @motions, @options.max_lag)
+    and not is_more_like_switch(points, own, @motions, @options.max_lag)
 }
 
 // How long it has been since the newest sample that isn't a stray.

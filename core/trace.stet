@@ -61,6 +61,20 @@ pub fn mean(run: [Sample]) -> Sample {
   }
 }
 
+// Returns the smoothed points from a time on, given the samples and their normalized shape.
+//
+// Samples at a new dot can be strays within the window, and those before or after a blink can be
+// strays within the span. So this takes whichever view keeps more of them.
+pub fn points_since(samples: [Sample], shape: [Sample], time: Duration) -> List<Sample> {
+  in_window = from_time(shape, time)
+  alone = normalize(from_time(samples, time))
+  smooth(if alone.size > in_window.size { alone } else { in_window })
+}
+
+pub fn from_time(samples: [Sample], time: Duration) -> List<Sample> {
+  samples.filter(sample => sample.time >= time)
+}
+
 // Cuts the samples into runs of nearly the same size, or into single samples if they're too few.
 pub fn split(samples: [Sample], count: Int) -> List<[Sample]> {
   claim every run in result { not run.is_empty() }

@@ -5,14 +5,17 @@ import ../matching { fit, fit_path }
 import ../motion { Motion }
 import ../trace { Sample }
 
-// Returns whether the input is more like a point between two dots than like a third dot.
-pub fn is_more_like_blend(samples: [Sample], a: Motion, b: Motion, third: Motion) -> Bool {
-  like_a = fit(samples, a) else return false
-  like_b = fit(samples, b) else return false
-  like_third = fit(samples, third) else return false
-  blend = samples.map(sample => {
-    like_a.apply(a.offset_at(sample.time)).plus(like_b.apply(b.offset_at(sample.time)))
+// Returns whether the input is more like a point between the next slower and the next faster dots
+// than like `own`. That's really a tie between those two.
+pub fn is_more_like_blend(points: [Sample], own: Motion, motions: [Motion]) -> Bool {
+  (slower, faster) = motion.neighbors(motions, own) else return false
+  like_slower = fit(points, slower) else return false
+  like_faster = fit(points, faster) else return false
+  like_own = fit(points, own) else return false
+  blend = points.map(point => {
+    from_slower = like_slower.apply(slower.offset_at(point.time))
+    from_slower.plus(like_faster.apply(faster.offset_at(point.time)))
   })
 
-  fit_path(samples, blend) is some(like_blend) and like_blend.correlation > like_third.correlation
+  fit_path(points, blend) is some(like_blend) and like_blend.correlation > like_own.correlation
 }

@@ -7,7 +7,7 @@ test "input is a blend of two dots once it's nearer to that than to the third" {
       Sample { ..sample, position: between.times(share).plus(sample.position.times(1.0 - share)) }
     })
 
-    is_more_like_blend(samples, slower, faster, clockwise)
+    is_more_like_blend(samples, clockwise, [slower, clockwise, faster])
   })
 
   expect results == [false, false, true, true]

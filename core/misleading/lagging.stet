@@ -3,6 +3,7 @@
 
 import ../matching { Fit, degrees_past_lag, fit }
 import ../motion { Motion }
+import ../options { Options }
 import ../pace
 import ../point { Point }
 import ../trace { Sample }
@@ -18,17 +19,17 @@ const min_points_to_fit_part = 6
 data Angle { time: Duration, degrees: F64 }
 
 // Returns whether one of the other motions is within `max_lag` of the input in every part of it
-// that keeps pace with `own`.
+// that keeps pace with `own`. That's only asked if `max_lag` is long.
 pub fn may_trail_another(
-  samples: [Sample],
+  points: [Sample],
   own: Motion,
   motions: [Motion],
-  max_lag: Duration,
-  parts: Int,
+  options: Options,
 ) -> Bool {
-  whole = fit(samples, own) else return false
-  angles = trace.split(samples, parts).filter_map(part => angle_if_following(part, whole, own))
-  motions.any(other => other != own and are_within_lag(angles, other, max_lag))
+  parts = motion.lag_parts(options) else return false
+  whole = fit(points, own) else return false
+  angles = trace.split(points, parts).filter_map(part => angle_if_following(part, whole, own))
+  motions.any(other => other != own and are_within_lag(angles, other, options.max_lag))
 }
 
 // Returns the input's mean angle over one part, or none if that part doesn't follow `own`.

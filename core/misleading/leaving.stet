@@ -16,7 +16,7 @@ const min_recent_points = 6
 // the one that the whole of the input follows.
 pub fn follows_another(
   recent: [Sample],
-  samples: [Sample],
+  points: [Sample],
   own: Motion,
   motions: [Motion],
   max_lag: Duration,
@@ -24,7 +24,7 @@ pub fn follows_another(
   if recent.size < min_recent_points { return false }
 
   // A person who has been a little too late or too early all along hasn't left their dot.
-  whole = fit(samples, own) else return false
+  whole = fit(points, own) else return false
   as_followed = Motion { ..own, start_degrees: own.start_degrees + whole.turn_degrees() }
   own_misfit = min(misfit(recent, own, max_lag), misfit(recent, as_followed, 0s))
   motions.any(other => misfit(recent, other, max_lag) * plain_misfit_ratio < own_misfit)
