@@ -94,7 +94,7 @@ spec fn time_astray(samples: [Sample], now: Duration) -> Duration {
 
 spec fn keeps_still(samples: [Sample], newest: Sample) -> Bool {
   trace.stayed_at(samples, newest.time - 400ms, newest.position)
-    or trace.has_stopped(trace.normalize(samples), newest.time - 400ms)
+    or trace.is_still_from_before(trace.normalize(samples), newest.time - 400ms)
 }
 
 spec fn Rules.keeps_following(self, samples: [Sample], at: Int) -> Bool {
@@ -102,8 +102,9 @@ spec fn Rules.keeps_following(self, samples: [Sample], at: Int) -> Bool {
   samples.last() is some(newest)
     and @motions.get(at) is some(followed)
     and trace.moved_from(samples, newest.time - 400ms, newest.position)
-    and pace.keeps_pace(shape, newest.time - @recent_span, followed)
-    and not pace.has_lost_pace(shape, newest.time - 400ms, followed)
+    and matching.fit(shape, followed) is some(whole)
+    and pace.fits_near_whole(whole, trace.from_time(shape, newest.time - @recent_span), followed)
+    and not pace.differs_beyond_noise(whole, trace.from_time(shape, newest.time - 400ms), followed)
 }
 
 // What one unbroken run of input has shown.
@@ -244,7 +245,8 @@ pub fn Evidence.add(edit self, sample: Sample, rules: Rules) -> Size? {
 
   // A rest hardly lowers the scores of a long window. It's still a rest if strays break it up.
   rest_start = sample.time - stopping_span
-  is_still = trace.has_stopped(@samples, rest_start) or trace.has_stopped(shape, rest_start)
+  is_still = trace.is_still_from_before(@samples, rest_start)
+    or trace.is_still_from_before(shape, rest_start)
   leader = if is_still { none } else { rules.leader(@samples, shape, sample.time) }
   credit = min(elapsed, max_credit)
 
@@ -267,9 +269,12 @@ pub fn Evidence.add(edit self, sample: Sample, rules: Rules) -> Size? {
 
   // The leader only gains while the input is moving with its dot.
   followed = rules.motions[chosen]
-  if not trace.has_moved(@samples, sample.time - stopping_span) { return none }
-  if not pace.keeps_pace(shape, sample.time - rules.recent_span, followed) { return none }
-  if pace.has_lost_pace(shape, sample.time - stopping_span, followed) { return none }
+  if not trace.has_several_positions(@samples, sample.time - stopping_span) { return none }
+  whole = try matching.fit(shape, followed)
+  recent = trace.from_time(shape, sample.time - rules.recent_span)
+  if not pace.fits_near_whole(whole, recent, followed) { return none }
+  newest = trace.from_time(shape, sample.time - stopping_span)
+  if pace.differs_beyond_noise(whole, newest, followed) { return none }
 
   @held[chosen] += gain
   if @held[chosen] >= rules.options.hold { chosen } else { none }

@@ -21,6 +21,8 @@ test "input that doesn't move scores 0" {
   expect score([], clockwise, 250ms) == 0.0
 }
 
+test "no input has no fit" { expect fit([], clockwise) is none }
+
 // The plain version of `score`, which tries the lags a few milliseconds apart.
 fn plain_score(samples: [Sample], motion: Motion, max_lag: Duration) -> F64 {
   xs = centered(samples.map(sample => sample.position.x))

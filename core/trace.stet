@@ -100,8 +100,8 @@ pub spec fn stayed_at(samples: [Sample], since: Duration, position: Point) -> Bo
   }
 }
 
-// Returns whether the samples since a time are at more than one position.
-pub fn has_moved(samples: [Sample], since: Duration) -> Bool {
+// Returns whether the samples since a time are at more than one position. Earlier ones don't count.
+pub fn has_several_positions(samples: [Sample], since: Duration) -> Bool {
   claim result == (samples.last() is some(newest) and moved_from(samples, since, newest.position))
 
   newest = samples.last() else return false
@@ -109,11 +109,12 @@ pub fn has_moved(samples: [Sample], since: Duration) -> Bool {
 }
 
 // Returns whether the samples were at their newest position by a time, and have stayed there. That
-// takes a sample from then or before, so the first one after a blink isn't a stop.
-pub fn has_stopped(samples: [Sample], since: Duration) -> Bool {
+// takes a sample from then or before, so the first one after a blink isn't still, though it has
+// just the one position.
+pub fn is_still_from_before(samples: [Sample], since: Duration) -> Bool {
   claim result == (samples.last() is some(newest) and stayed_at(samples, since, newest.position))
 
   earlier = samples.filter(sample => sample.time <= since)
   rest = earlier.max_by(sample => sample.time) else return false
-  not has_moved(samples, rest.time)
+  not has_several_positions(samples, rest.time)
 }

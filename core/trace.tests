@@ -61,8 +61,8 @@ test "splitting keeps every sample, in runs that differ in size by at most one" 
   expect runs.flat_map(run => copy run) == samples
 }
 
-test "input has stopped once a sample shows that it was already there" {
+test "input is still from before a time once a sample shows that it was already there" {
   samples = [sample(0s, 1.0, 0.0), sample(400ms, 2.0, 0.0), sample(800ms, 2.0, 0.0)]
-  expect [-1ms, 0s, 399ms, 400ms].map(since => has_stopped(samples, since))
+  expect [-1ms, 0s, 399ms, 400ms].map(since => is_still_from_before(samples, since))
     == [false, false, false, true]
 }

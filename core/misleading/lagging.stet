@@ -52,8 +52,8 @@ fn angle_if_following(part: [Sample], whole: Fit, own: Motion) -> Angle? {
 // A look elsewhere is within no dot's lag, but it doesn't speak for `own`. Nor does a rest at a
 // spot that `own` happens to pass, which only a fit of the part by itself can show.
 fn is_look_or_rest(part: [Sample], transform: Point, whole: Fit, own: Motion) -> Bool {
-  not pace.is_near(whole, transform)
-    or (part.size >= min_points_to_fit_part and pace.is_lost_in(whole, part, own))
+  not pace.is_transform_near(whole, transform)
+    or (part.size >= min_points_to_fit_part and pace.differs_beyond_noise(whole, part, own))
 }
 
 // Returns whether lags up to `max_lag` behind a dot would give all of the angles. The turns aren't
