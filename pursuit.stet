@@ -8,7 +8,8 @@ pub module
 
 must only panic explicitly
 
-import ./core/evidence { Evidence, Rules }
+import ./core/evidence { Evidence }
+import ./core/judging { Rules }
 import ./core/motion
 import ./core/options
 import ./core/point

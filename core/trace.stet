@@ -75,6 +75,11 @@ pub fn from_time(samples: [Sample], time: Duration) -> List<Sample> {
   samples.filter(sample => sample.time >= time)
 }
 
+// Of a normalized shape, this is how long the input has been nothing but strays.
+pub fn time_since_last(shape: [Sample], now: Duration) -> Duration {
+  if shape.last() is some(kept) { now - kept.time } else { 0s }
+}
+
 // Cuts the samples into runs of nearly the same size, or into single samples if they're too few.
 pub fn split(samples: [Sample], count: Int) -> List<[Sample]> {
   claim every run in result { not run.is_empty() }
