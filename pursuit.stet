@@ -3,10 +3,15 @@
 //
 // Times are Durations since any moment that you like, such as the start of your program. The
 // package never reads a clock.
+//
+// This file has the public types and calls. `stet doc pursuit.stet --code` prints it without the
+// calls' claims.
 
 pub module
 
 must only panic explicitly
+
+part selector/helpers, selector/proofs, selector/specs
 
 import ./core/evidence { Evidence }
 import ./core/judging { Rules }
@@ -15,9 +20,6 @@ import ./core/options
 import ./core/point
 import ./core/room { Room }
 import ./core/trace { Sample }
-
-// A pause in the input that's longer than a blink may mean that someone else is there now.
-const max_gap = 500ms
 
 pub type Point = point.Point
 pub type Options = options.Options
@@ -159,21 +161,6 @@ pub fn Selector.with_room(choices: [Choice], room: Size, settings: Options = Opt
   Selector.starting_with(choices, Rules.new(room, settings))
 }
 
-fn Selector.starting_with(choices: [Choice], take rules: Rules) -> Selector fails BadChoice {
-  require choices.size <= rules.motions.size
-  proved require has_distinct_ids(choices)
-  proved require motion.are_all_unlike(rules.motions, rules.window, rules.options)
-
-  claim succeeds == can_all_start(choices, rules.motions)
-
-  shared_out = Room.new(choices.map(choice => choice.direction), rules.motions) catch e {
-    fail :no_motion(choices[e.at].id)
-  }
-
-  own_motions = shared_out.taken.map(number => rules.motions[number])
-  Selector { choices, rules, room: shared_out, own_motions }
-}
-
 // Replaces the menu, matching the choices by id. One that stays keeps its motion, and its
 // confidence unless it's disabled. One that asks to turn around counts as new. One that's new or
 // enabled again gains nothing until a window after the next sample. A call that fails changes
@@ -230,154 +217,6 @@ pub fn Selector.set_choices(edit self, choices: [Choice]) fails BadChoice | TooM
   @choices = choices
 }
 
-// Returns the number of the motion that each of these keeps, which is none for a choice that's new
-// or asks to turn around.
-fn Selector.kept_motions(self, choices: [Choice]) -> List<Size?> {
-  claim result.size == choices.size
-  claim every at, choice in choices {
-    every was, former in @choices {
-      if choice.id == former.id {
-        result[at] == if @is_turned_by(was, choice) { none } else { @room.taken[was] }
-      }
-    }
-  }
-
-  claim every at, own in result {
-    if own is some(number) {
-      any was, former in @choices { former.id == choices[at].id and @room.taken[was] == number }
-    }
-  }
-
-  var numbers = Map<Text, Size>()
-  for at, choice in @choices {
-    invariant every was in 0..at { numbers.get(@choices[was].id) == @room.taken[was] }
-    invariant every id, _ in numbers {
-      any was in 0..at { @choices[was].id == id }
-    }
-
-    numbers[choice.id] = @room.taken[at]
-  }
-
-  choices.map(choice => {
-    number = try numbers.get(choice.id)
-    if choice.direction is some(asked) and asked != @rules.motions[number].direction { return none }
-    number
-  })
-}
-
-// Says that a choice asks for the other way than the dot at this place is going.
-spec fn Selector.is_turned_by(self, at: Int, choice: Choice) -> Bool {
-  choice.direction is some(asked) and @own_motions.get(at)?.direction != asked
-}
-
-internal spec fn Selector.turns(self, choice: Choice) -> Bool {
-  any at, former in @choices { former.id == choice.id and @is_turned_by(at, choice) }
-}
-
-// Says that a choice has to go one way, because it asks to, or stays and doesn't ask.
-spec fn Selector.has_to_go(self, choice: Choice, way: Direction) -> Bool {
-  if choice.direction is some(asked) {
-    asked == way
-  } else {
-    any at, former in @choices { former.id == choice.id and @own_motions[at].direction == way }
-  }
-}
-
-spec fn Selector.has_motions_for(self, choices: [Choice]) -> Bool {
-  every way: Direction {
-    choices.count(choice => @has_to_go(choice, way)) <= room.supply(@rules.motions, way)
-  }
-}
-
-spec fn can_all_start(choices: [Choice], motions: [Motion]) -> Bool {
-  every way: Direction {
-    choices.count(choice => choice.direction == way) <= room.supply(motions, way)
-  }
-}
-
-// The room counts by motions and gaps what `has_motions_for` counts by choices.
-proof fn Selector.demand_is_by_need(
-  self,
-  choices: [Choice],
-  kept: [Size?],
-  asked: [Direction?],
-  way: Direction,
-) {
-  require kept.size == choices.size <= asked.size
-  require every at, choice in choices {
-    @has_to_go(choice, way)
-      == if kept[at] is some(number) {
-        @rules.motions.get(number)?.direction == way
-      } else {
-        asked[at] == way
-      }
-  }
-
-  claim room.demand(kept, asked, @rules.motions, way)
-    == choices.count(choice => @has_to_go(choice, way))
-
-  if kept.size > 0 {
-    @demand_is_by_need(choices[..kept.size - 1], kept[..kept.size - 1], asked, way)
-  }
-}
-
-// An id names just one choice.
-spec fn has_distinct_ids(choices: [Choice]) -> Bool {
-  every b in 0..choices.size {
-    every a in 0..b { choices[a].id != choices[b].id }
-  }
-}
-
-spec fn are_valid(choices: [Choice]) -> Bool {
-  has_distinct_ids(choices) and every choice in choices { has_drawable_orbit(choice) }
-}
-
-fn check_choices(choices: [Choice]) fails BadChoice {
-  claim succeeds == are_valid(choices)
-
-  var ids = Set<Text>()
-  for at, choice in choices {
-    invariant every id in ids {
-      any before in 0..at { choices[before].id == id }
-    }
-
-    if ids.has(choice.id) { fail :repeated_id(choice.id) }
-    if not has_drawable_orbit(choice) { fail :bad_orbit(choice.id) }
-    ids.add(choice.id)
-  }
-}
-
-fn has_drawable_orbit(choice: Choice) -> Bool {
-  reach = Point {
-    x: choice.center.x.abs() + choice.radius,
-    y: choice.center.y.abs() + choice.radius,
-  }
-
-  choice.radius > 0.0 and reach.is_finite()
-}
-
-// Returns the motion of each choice, in the order of the choices.
-pub fn Selector.motions(self) -> [Motion] {
-  claim result.size == @choices.size
-
-  claim every at, choice in @choices {
-    if choice.direction is some(asked) { result[at].direction == asked }
-  }
-
-  // No two are alike, however the menu has changed.
-  claim @rules.motions.size > 1_000_000 or every b in 0..result.size {
-    every a in 0..b {
-      motion.are_unlike(result[a], result[b], @window(), @rules.options)
-    }
-  }
-
-  @own_motions
-}
-
-// Returns how much recent input is compared with the dots' paths. The first selection, and each one
-// after it, takes at least this long plus the options' `hold`.
-pub fn Selector.window(self) -> Duration { @rules.window }
-
 // Returns each choice's dot at a time, in the order of the choices.
 pub fn Selector.dots(self, time: Duration) -> List<Dot> {
   claim result.size == @choices.size
@@ -405,83 +244,6 @@ pub fn Selector.dots(self, time: Duration) -> List<Dot> {
     }
   })
 }
-
-fn Selector.confidence(self, at: Size, time: Duration) -> F64 {
-  require at < @choices.size
-
-  if @evidence is some(gathered) and not @is_stale(time) {
-    gathered.held[@room.taken[at]].float_seconds() / @rules.options.hold.float_seconds()
-  } else {
-    0.0
-  }
-}
-
-fn Selector.is_stale(self, time: Duration) -> Bool {
-  @latest_time is some(latest) and time - latest > max_gap
-}
-
-// The limit is written out here, so that a slip in max_gap can't change the rule too.
-spec fn Selector.has_paused(self, time: Duration) -> Bool {
-  @latest_time is some(latest) and time - latest > 500ms
-}
-
-spec fn Selector.ready_at(self) -> Duration? {
-  if @evidence is some(gathered) { gathered.ready_at } else { none }
-}
-
-spec fn Selector.judged_to(self) -> Duration? {
-  if @evidence is some(gathered) { gathered.judged_to } else { none }
-}
-
-spec fn Selector.samples(self) -> [Sample] {
-  if @evidence is some(gathered) { gathered.samples } else { [] }
-}
-
-spec fn Selector.held(self, at: Int) -> Duration {
-  if @evidence is some(gathered) and @room.taken.get(at) is some(number) {
-    gathered.held.get(number) else 0s
-  } else {
-    0s
-  }
-}
-
-spec fn Selector.counts_from(self, at: Int) -> Duration? {
-  if @evidence is some(gathered) and @room.taken.get(at) is some(number) {
-    gathered.counts_from.get(number) else none
-  } else {
-    none
-  }
-}
-
-// These let proved.stet speak of a selector's private state.
-internal spec fn Selector.offers(self, id: Str) -> Bool {
-  any choice in @choices { choice.id == id and choice.enabled }
-}
-
-// Says that nothing before a time counts toward a choice.
-internal spec fn Selector.waits_until(self, id: Str, time: Duration) -> Bool {
-  every at, choice in @choices {
-    if choice.id == id and @counts_from(at) is some(start) { start >= time }
-  }
-}
-
-internal spec fn Selector.has_only_seen(self, position: Point) -> Bool {
-  every kept in @samples() { identical(kept.position, position) }
-}
-
-// Says that every sample after a time was at one position.
-internal spec fn Selector.is_still_since(self, time: Duration, position: Point) -> Bool {
-  every kept in @samples() { kept.time <= time or identical(kept.position, position) }
-}
-
-// Says that all of the selector's evidence is from after a time.
-internal spec fn Selector.is_fresh_since(self, time: Duration) -> Bool {
-  @latest_time is some(latest)
-    and latest >= time
-    and if @evidence is some(gathered) { gathered.ready_at >= time + @rules.window }
-}
-
-internal spec fn Selector.hold(self) -> Duration { @rules.options.hold }
 
 // Takes one gaze or hand sample, and returns the id of the choice that it selects, if any.
 //
@@ -593,34 +355,6 @@ pub fn Selector.observe(edit self, time: Duration, position: Point) -> Text? fai
   none
 }
 
-// Lets each enabled choice gain from a time on, unless it has been admitted already.
-fn Selector.admit_enabled(self, edit gathered: Evidence, start: Duration) {
-  require gathered.held.size == @rules.motions.size
-
-  spec before = old gathered.counts_from
-  claim every at, number in @room.taken {
-    gathered.counts_from[number]
-      == if @choices[at].enabled and before[number] is none { start } else { before[number] }
-  }
-
-  claim every number in 0..before.size {
-    @room.taken.has(number) or gathered.counts_from[number] == before[number]
-  }
-
-  for at, choice in @choices {
-    invariant every other, number in @room.taken {
-      gathered.counts_from[number]
-        == if other < at and @choices[other].enabled and before[number] is none {
-          start
-        } else {
-          before[number]
-        }
-    }
-
-    if choice.enabled { gathered.admit(@room.taken[at], start) }
-  }
-}
-
 // Forgets all input, as for a new visitor or a clock that has been set back. The menu and its
 // motions stay.
 pub fn Selector.reset(edit self) {
@@ -629,3 +363,25 @@ pub fn Selector.reset(edit self) {
   @latest_time = none
   @evidence = none
 }
+
+// Returns the motion of each choice, in the order of the choices.
+pub fn Selector.motions(self) -> [Motion] {
+  claim result.size == @choices.size
+
+  claim every at, choice in @choices {
+    if choice.direction is some(asked) { result[at].direction == asked }
+  }
+
+  // No two are alike, however the menu has changed.
+  claim @rules.motions.size > 1_000_000 or every b in 0..result.size {
+    every a in 0..b {
+      motion.are_unlike(result[a], result[b], @window(), @rules.options)
+    }
+  }
+
+  @own_motions
+}
+
+// Returns how much recent input is compared with the dots' paths. The first selection, and each one
+// after it, takes at least this long plus the options' `hold`.
+pub fn Selector.window(self) -> Duration { @rules.window }
