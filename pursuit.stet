@@ -252,36 +252,15 @@ pub fn Selector.dots(self, time: Duration) -> List<Dot> {
 // blink, don't call this. A sample with the same time as the previous one is ignored, and one that
 // fails changes nothing.
 pub fn Selector.observe(edit self, time: Duration, position: Point) -> Text? fails BadSample {
+  // A sample that's refused or ignored changes nothing, and no sample changes the menu.
   claim fails == (not position.is_finite() or (old @latest_time is some(before) and time < before))
   claim if fails { identical(self, old self) }
   claim if old @latest_time == time { identical(self, old self) }
-  claim if succeeds { @latest_time == time }
   claim identical(@choices, old @choices) and identical(@rules, old @rules)
   claim identical(@room, old @room) and identical(@own_motions, old @own_motions)
 
-  // A choice's wait ends a window after the first sample that's taken while it's enabled.
-  claim if succeeds and result is none and old @latest_time != time {
-    every at, choice in @choices {
-      if (old self).counts_from(at) is some(start) and not (old self).has_paused(time) {
-        @counts_from(at) == start
-      } else if choice.enabled {
-        @counts_from(at) == time + @rules.window
-      } else {
-        @counts_from(at) is none
-      }
-    }
-  }
-
-  // Only an enabled choice is selected, and no sooner than a hold after its wait.
-  claim if succeeds and result is some(id) {
-    any at, choice in @choices {
-      choice.id == id
-        and choice.enabled
-        and time - ((old self).counts_from(at) else time + @rules.window) >= @hold()
-    }
-  }
-
   // A sample that's accepted goes into the evidence just as it was given.
+  claim if succeeds { @latest_time == time }
   claim if succeeds and result is none and old @latest_time != time {
     any kept in @samples() { identical(kept, Sample { time, position }) }
   }
@@ -300,25 +279,27 @@ pub fn Selector.observe(edit self, time: Duration, position: Point) -> Text? fai
 
   // However long it has been since the last sample, as in a blink, no choice gains over 100 ms.
   claim every at in 0..@choices.size { @held(at) <= (old self).held(at) + 100ms }
-  claim if succeeds and result is some(id) {
-    any at in 0..@choices.size {
-      @choices[at].id == id and (old self).held(at) + 100ms >= @hold()
+
+  // A choice's wait ends a window after the first sample that's taken while it's enabled.
+  claim if succeeds and result is none and old @latest_time != time {
+    every at, choice in @choices {
+      if (old self).counts_from(at) is some(start) and not (old self).has_paused(time) {
+        @counts_from(at) == start
+      } else if choice.enabled {
+        @counts_from(at) == time + @rules.window
+      } else {
+        @counts_from(at) is none
+      }
     }
   }
 
-  // A selection is the choice that the evidence picked, and it leaves no evidence behind.
-  claim if succeeds and result is some(id) {
-    any at, number in @room.taken { @choices[at].id == id and Evidence.add returned some(number) }
+  // Input that keeps still leaves the evidence still. After 400 ms of that, every confidence fades,
+  // whichever choice has the best score.
+  claim if (old self).has_only_seen(position) { @has_only_seen(position) }
+  claim every since: Duration {
+    if (old self).is_still_since(since, position) { @is_still_since(since, position) }
   }
 
-  claim if succeeds and result is not none { @evidence is none }
-
-  // It takes input that has just been moving.
-  claim if succeeds and result is not none {
-    trace.moved_from((old self).samples(), time - 400ms, position)
-  }
-
-  // Once it has been exactly still for 400 ms, every confidence fades, whichever choice leads.
   claim if succeeds and result is none and (old self).judged_to() is some(before) {
     if @judged_to() == time and trace.stayed_at(@samples(), time - 400ms, position) {
       every at in 0..@choices.size {
@@ -328,9 +309,21 @@ pub fn Selector.observe(edit self, time: Duration, position: Point) -> Text? fai
     }
   }
 
-  claim if (old self).has_only_seen(position) { @has_only_seen(position) }
-  claim every since: Duration {
-    if (old self).is_still_since(since, position) { @is_still_since(since, position) }
+  // A selection is of the choice that the evidence picked. That choice is enabled, its wait ended
+  // at least a hold ago, and it was within 100 ms of the whole hold.
+  claim if succeeds and result is some(id) {
+    any at, number in @room.taken {
+      @choices[at].id == id
+        and Evidence.add returned some(number)
+        and @choices[at].enabled
+        and time - ((old self).counts_from(at) else time + @rules.window) >= @hold()
+        and (old self).held(at) + 100ms >= @hold()
+    }
+  }
+
+  // It takes input that has just been moving, and it leaves no evidence behind.
+  claim if succeeds and result is not none {
+    trace.moved_from((old self).samples(), time - 400ms, position) and @evidence is none
   }
 
   if not position.is_finite() { fail :not_finite }
