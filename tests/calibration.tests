@@ -2,9 +2,10 @@
 
 import random
 import ../pursuit { Options, Point, Selector }
+import ./menus { play }
 import ./visitor {
-  Count, Input, Selection, selections, any_options, follow, menu, moved, record, selected_ids,
-  with_noise,
+  Count, Input, Selection, any_options, follow, halfway, hand, menu, moved, record, selected_ids,
+  selections, with_noise,
 }
 
 // To stare is to keep still through a noisy tracker, and to freeze is to repeat one reading.
@@ -25,10 +26,7 @@ fn visit(selector: Selector, options: Options, acts: [Act], seed: Int) -> List<I
 
     path = match act {
       :follow(at) | :glance(at) => follow(selector, Int(at) % count, now, end, lag, rate: 30)
-      :between(a, b) => record(now, end, time => {
-        dots = selector.dots(time - lag)
-        dots[Int(a) % count].position.plus(dots[Int(b) % count].position).times(0.5)
-      }, rate: 30)
+      :between(a, b) => halfway(selector, Int(a) % count, Int(b) % count, now, end, lag, rate: 30)
       :stare | :freeze => record(now, end, _ => spot, rate: 30)
       :drift => record(now, end, _ => {
         spot = spot.plus(Point { x: rng.normal(), y: rng.normal() }.times(0.2))
@@ -45,21 +43,8 @@ fn visit(selector: Selector, options: Options, acts: [Act], seed: Int) -> List<I
   inputs
 }
 
-// Returns what each sample selected, and every confidence after it.
-fn shown(take selector: Selector, inputs: [Input]) -> List<(Text?, List<F64>)> {
-  inputs.map(input => {
-    selected = selector.observe(input.time, input.position)
-    (selected, selector.dots(input.time).map(dot => dot.confidence))
-  })
-}
-
 test "input that selects nothing, or several choices, does the same when shifted and scaled" {
-  options = each(
-    Options {},
-    Options { slowest: 90, fastest: 180, max_lag: 700ms },
-    Options { min_score: 0.95, hold: 1.5s },
-  )
-
+  options = each(Options {}, hand, Options { min_score: 0.95, hold: 1.5s })
   scripts: List<(List<Act>, List<Text>)> = [
     ([:stare, :freeze, :drift, :between(0, 1), :leave, :glance(2)], []),
     (
@@ -73,9 +58,9 @@ test "input that selects nothing, or several choices, does the same when shifted
   inputs = visit(selector, options, acts, 1)
   expect selected_ids(selector, inputs) == ids
 
-  expected = shown(selector, inputs)
+  expected = play(selector, inputs)
   for (scale, shift) in [(1.0, -5e6), (3e-9, 0.0), (0.003, 0.5), (77.7, 960.0), (1e200, 1e203)] {
-    expect shown(selector, moved(inputs, scale, Point { x: shift, y: -shift })) == expected
+    expect play(selector, moved(inputs, scale, Point { x: shift, y: -shift })) == expected
   }
 }
 
@@ -95,7 +80,7 @@ test "any visit does, whatever the options" (
   // The shift is in the new units, so that it can't round the motion away.
   scale = 1.7.powi(power)
   shift = Point { x: F64(shift_x), y: F64(shift_y) }.times(scale)
-  expect shown(selector, moved(inputs, scale, shift)) == shown(selector, inputs)
+  expect play(selector, moved(inputs, scale, shift)) == play(selector, inputs)
 }
 
 // Whole pixels give many equal readings and distances. Nothing is rounded in moving them by whole
@@ -114,7 +99,7 @@ test "so does a visit that's tracked in coarse pixels" (
 
   scale = 2.0.powi(power)
   offset = Point { x: F64(shift), y: 7.0 }.times(scale)
-  expect shown(selector, moved(inputs, scale, offset)) == shown(selector, inputs)
+  expect play(selector, moved(inputs, scale, offset)) == play(selector, inputs)
 }
 
 test "input that's turned by 20 degrees either way selects the same choice on time" {

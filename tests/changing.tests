@@ -3,8 +3,8 @@
 import random
 import ../pursuit { Options, Point, Selector }
 import ./visitor {
-  Count, Input, Selection, feed, follow, hand, menu, moved, record, selected_ids, selections,
-  with_noise,
+  Count, Input, Selection, feed, flattened, follow, hand, menu, moved, record, selected_ids,
+  selections, with_noise, with_strays,
 }
 
 test "a person who changes dots gets the second, and its confidence starts from nothing" {
@@ -76,12 +76,6 @@ test "a change never selects a third dot, however close the orbits are" (count: 
 
   ids = selected_ids(selector, with_noise(inputs, 0.1, seed))
   expect ids.last() == "{second}" and ids.all(id => id == "{first}" or id == "{second}")
-}
-
-fn flattened(inputs: [Input], height: F64) -> List<Input> {
-  inputs.map(input => {
-    Input { ..input, position: Point { ..input.position, y: input.position.y * height } }
-  })
 }
 
 test "a hand that changes dots in flattened circles doesn't get the one between their speeds" {
@@ -172,9 +166,8 @@ test "a change on a shared orbit goes the same way when it's shifted and scaled"
 
 test "a little noise and some wild readings don't hide a change" (seed: u32) {
   selector = menu(8, hand, spacing: 0.0)
-  var inputs = with_noise(changing(selector, 1, 4, 4.6s, 12s), 0.02, seed)
-  for at in 0..inputs.size by 13 { inputs[at].position = Point { x: -40.0, y: 0.0 } }
-  expect selected_ids(selector, inputs) == ["4"]
+  inputs = with_noise(changing(selector, 1, 4, 4.6s, 12s), 0.02, seed)
+  expect selected_ids(selector, with_strays(inputs, 13)) == ["4"]
 }
 
 // Within the last second alone, the samples on one side of such a blink can look like strays.

@@ -205,7 +205,7 @@ test "changes to the others don't alter my dot, my confidence or when I get my c
   })
 
   frames = play(selector, inputs, changes)
-  for step, unchanged in play(selector, inputs, []) {
+  for step, unchanged in play(selector, inputs) {
     if [frames[step], unchanged].any(frame => frame.selected is some(id) and id != mine.id) {
       break
     }

@@ -1,8 +1,8 @@
 import random
 import ../pursuit { Options, Point }
 import ./visitor {
-  Count, Input, Selection, any_options, feed, follow, menu, record, selected_ids, selections,
-  with_noise,
+  Count, Eighth, Input, Selection, any_options, feed, flattened, follow, hand, menu, record,
+  selected_ids, selections, with_noise, with_strays,
 }
 
 test "every choice can be selected, at any lag that's allowed" {
@@ -13,8 +13,6 @@ test "every choice can be selected, at any lag that's allowed" {
     expect selected_ids(selector, inputs) == ["{at}"]
   }
 }
-
-type Eighth = Int where 0 <= it < 8
 
 test "a noisy follower gets their choice and no other" (at: Eighth, lag_ms: u8, seed: u32) {
   selector = menu(8)
@@ -31,7 +29,7 @@ test "a selection takes the window and the hold, at any sample rate" {
 }
 
 test "slow dots and a long lag suit a hand" {
-  selector = menu(4, Options { slowest: 90, fastest: 180, max_lag: 700ms })
+  selector = menu(4, hand)
   at = each(0..4)
   inputs = follow(selector, at, 0s, 5s, each(0s, 700ms), rate: 30)
   expect selected_ids(selector, with_noise(inputs, 0.2, 1)) == ["{at}"]
@@ -91,17 +89,15 @@ test "a bad or repeated sample changes nothing" {
 
 test "a tracker's wild readings don't get in the way" {
   selector = menu(8)
-  var inputs = with_noise(follow(selector, 5, 0s, 3s), 0.2, 1)
-  wild = Point { x: each(-40.0, F64.max_value()), y: 0.0 }
-  for at in 0..inputs.size by 13 { inputs[at].position = wild }
-  expect selected_ids(selector, inputs) == ["5"]
+  inputs = with_noise(follow(selector, 5, 0s, 3s), 0.2, 1)
+  stray = Point { x: each(-40.0, F64.max_value()), y: 0.0 }
+  expect selected_ids(selector, with_strays(inputs, 13, stray: stray)) == ["5"]
 }
 
 test "nor do they when they're a quarter of the input" {
   selector = menu(8)
-  var inputs = with_noise(follow(selector, 5, 0s, 3s), 0.2, 1)
-  for at in 0..inputs.size by 4 { inputs[at].position = Point { x: -40.0, y: 0.0 } }
-  expect selected_ids(selector, inputs) == ["5"]
+  inputs = with_noise(follow(selector, 5, 0s, 3s), 0.2, 1)
+  expect selected_ids(selector, with_strays(inputs, 4)) == ["5"]
 }
 
 test "a large menu works too" {
@@ -198,11 +194,8 @@ test "a follower whose input drifts or is flattened gets their choice" {
   selector = menu(8, spacing: 0.0)
   at = each(0..8)
   (drift, height) = each((0.5, 1.0), (0.0, 0.5))
-  inputs = follow(selector, at, 0s, 3s, rate: 50).map(input => {
-    x = input.position.x + drift * input.time.float_seconds()
-    Input { ..input, position: Point { x, y: input.position.y * height } }
-  })
-
+  var inputs = flattened(follow(selector, at, 0s, 3s, rate: 50), height)
+  for edit input in inputs { input.position.x += drift * input.time.float_seconds() }
   expect selected_ids(selector, inputs) == ["{at}"]
 }
 

@@ -2,7 +2,7 @@
 
 import random
 import ../pursuit { Options, Point, Speed }
-import ./visitor { Count, Input, follow, menu, record, selections, with_noise }
+import ./visitor { Count, Input, flattened, follow, menu, record, selections, with_noise }
 
 test "stopping just before a selection cancels it" {
   selector = menu(8)
@@ -77,10 +77,7 @@ test "a straight sweep selects nothing" {
 
 test "waving from side to side selects nothing" {
   selector = menu(8)
-  inputs = follow(selector, each(0..8), 0s, 6s).map(input => {
-    Input { ..input, position: Point { x: input.position.x, y: 0.0 } }
-  })
-
+  inputs = flattened(follow(selector, each(0..8), 0s, 6s), 0.0)
   expect selections(selector, inputs).is_empty()
 }
 

@@ -45,7 +45,7 @@ pub fn change(time: Duration, words: Str) -> Change { Change { time, choices: li
 pub data Frame { time: Duration, selected: Text?, dots: List<Dot> }
 
 // Feeds a copy of the selector, and makes each change just before its time's sample.
-pub fn play(take selector: Selector, inputs: [Input], changes: [Change]) -> List<Frame> {
+pub fn play(take selector: Selector, inputs: [Input], changes: [Change] = []) -> List<Frame> {
   inputs.map(input => {
     for due in changes {
       if due.time == input.time { selector.set_choices(due.choices) }

@@ -1,7 +1,7 @@
 // Each option does what README.md says, at values other than its default.
 
-import ../pursuit { Hold, Lag, Options, Point, Score, Selector, Speed }
-import ./visitor { Input, feed, follow, menu, selected_ids, selections }
+import ../pursuit { Hold, Lag, Options, Score, Speed }
+import ./visitor { feed, flattened, follow, menu, selected_ids, selections }
 
 test "the defaults are those in README.md" {
   expect Options {}
@@ -39,21 +39,13 @@ test "confidence is the share of the hold that has passed" {
   expect selector.dots(now)[2].confidence.is_near(F64(quarters) / 4.0, 1e-9)
 }
 
-// Follows the first dot along an ellipse, whose correlation with the circle is
-// (1 + height) / sqrt(2 + 2 * height^2).
-fn flattened(selector: Selector, height: F64) -> List<Input> {
-  follow(selector, 0, 0s, 3.5s).map(input => {
-    Input { ..input, position: Point { ..input.position, y: input.position.y * height } }
-  })
-}
-
 test "min_score says how closely a dot has to be followed" {
-  // These correlations are 0.95 and 0.99.
+  // An ellipse's correlation with the circle is (1 + height) / sqrt(2 + 2 * height^2), which here
+  // is 0.95 and 0.99.
   (height, low, high) = each((0.5, 0.9, 0.97), (0.75, 0.97, 0.999))
-  lenient = menu(4, Options { min_score: low })
-  strict = menu(4, Options { min_score: high })
-  expect selected_ids(lenient, flattened(lenient, height)) == ["0"]
-  expect selected_ids(strict, flattened(strict, height)).is_empty()
+  inputs = flattened(follow(menu(4), 0, 0s, 3.5s), height)
+  expect selected_ids(menu(4, Options { min_score: low }), inputs) == ["0"]
+  expect selected_ids(menu(4, Options { min_score: high }), inputs).is_empty()
 }
 
 // The dot turns by 45 degrees in the 250 ms that aren't allowed for, so its score is 0.71.

@@ -11,7 +11,7 @@ test "a choice that stays goes on as it would in a menu that never changed" {
   expect fired(frames) == [Selection { time: 2.32s, id: "b" }]
   expect frames.last()?.dots.map(dot => dot.id) == ["d", "c", "b"]
 
-  for at, unchanged in play(menu(8, spacing: 0.0), inputs, []) {
+  for at, unchanged in play(menu(8, spacing: 0.0), inputs) {
     expect frames[at].dot("b")?.position == unchanged.dots[1].position
     expect frames[at].dot("b")?.confidence == unchanged.dots[1].confidence
   }

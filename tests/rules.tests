@@ -3,10 +3,9 @@
 import random
 import ../pursuit { Point }
 import ./visitor {
-  any_options, feed, follow, menu, moved, record, selected_ids, selections, with_noise,
+  Eighth, any_options, feed, follow, halfway, menu, moved, record, selected_ids, selections,
+  with_noise,
 }
-
-type Eighth = Int where 0 <= it < 8
 
 test "shifting and scaling change neither the choice nor its time" (
   at: Eighth,
@@ -47,11 +46,7 @@ test "input halfway between two dots selects neither" {
   lag = each(0s, 120ms, 250ms)
   for a in 0..selector.choices.size {
     for b in 0..a {
-      inputs = record(0s, 6s, time => {
-        dots = selector.dots(time - lag)
-        dots[a].position.plus(dots[b].position).times(0.5)
-      }, rate: 25)
-
+      inputs = halfway(selector, a, b, 0s, 6s, lag)
       expect selections(selector, with_noise(inputs, 0.03, a)).is_empty()
     }
   }
@@ -60,11 +55,7 @@ test "input halfway between two dots selects neither" {
 test "nor does it select the dot whose speed is halfway between theirs" {
   selector = menu(24)
   (a, b) = each((0, 14), (9, 19))
-  inputs = record(0s, selector.window() * 4, time => {
-    dots = selector.dots(time - 100ms)
-    dots[a].position.plus(dots[b].position).times(0.5)
-  }, rate: 25)
-
+  inputs = halfway(selector, a, b, 0s, selector.window() * 4)
   expect selected_ids(selector, with_noise(inputs, 0.03, 1)).is_empty()
 }
 
@@ -80,11 +71,7 @@ test "halfway input selects nothing at all, whatever the options" (seed: u32) {
   if a == b { return }
   start = 1ms * rng.below(60_000)
   lag = options.max_lag * rng.between(0, 4) / 4
-  inputs = record(start, start + selector.window() * 2 + options.hold, time => {
-    dots = selector.dots(time - lag)
-    dots[a].position.plus(dots[b].position).times(0.5)
-  }, rate: 25)
-
+  inputs = halfway(selector, a, b, start, start + selector.window() * 2 + options.hold, lag)
   expect selected_ids(selector, with_noise(inputs, 0.03, seed)).is_empty()
 }
 

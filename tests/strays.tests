@@ -1,21 +1,13 @@
 // A tracker may give a stray reading at regular intervals, which can fall in step with the judging.
 
 import random
-import ../pursuit { Options, Point }
-import ./visitor { Input, Selection, follow, hand, menu, selected_ids, selections }
-
-fn with_strays(take inputs: List<Input>, first: Size, period: Size) -> List<Input> {
-  for at in first..inputs.size {
-    if (at - first) % period == 0 { inputs[at].position = Point { x: -40.0, y: 0.0 } }
-  }
-
-  inputs
-}
+import ../pursuit { Options }
+import ./visitor { Selection, follow, hand, menu, selected_ids, selections, with_strays }
 
 test "regular strays don't keep a follower from their choice, whichever sample they start on" {
   selector = menu(8, spacing: 0.0)
   (rate, period) = each((100, 4), (120, 5), (1000, 40))
-  inputs = with_strays(follow(selector, 5, 0s, 3.5s, rate: rate), each(0..period), period)
+  inputs = with_strays(follow(selector, 5, 0s, 3.5s, rate: rate), period, each(0..period))
   expect selected_ids(selector, inputs) == ["5"]
 }
 
@@ -34,13 +26,13 @@ test "strays in any rhythm, up to a quarter of the input, cost less than a hold"
   drawn = if rng.chance(0.5) { rng.below(30) } else { (rate * rng.between(1, 5)).ceil_div(50) }
   period = max(drawn, burst * 4)
   first = rng.below(period)
-  for offset in 0..burst { inputs = with_strays(inputs, first + offset, period) }
+  for offset in 0..burst { inputs = with_strays(inputs, period, first + offset) }
   expect selected_ids(selector, inputs) == ["{at}"]
 }
 
 test "regular strays only delay a follower if they fall on the samples that are judged" {
   selector = menu(8, spacing: 0.0)
   (first, time) = each((0, 2.56s), (1, 2.32s), (2, 2.32s), (3, 2.32s))
-  inputs = with_strays(follow(selector, 5, 0s, 3s, rate: 100), first, 4)
+  inputs = with_strays(follow(selector, 5, 0s, 3s, rate: 100), 4, first)
   expect selections(selector, inputs) == [Selection { time, id: "5" }]
 }

@@ -10,7 +10,7 @@ test "asking for the way that it's going, and then not asking, changes nothing" 
   selector = Selector.with_room(listed("a b"), 4)
   inputs = following(4, 1, 0s, 3s)
   frames = play(selector, inputs, [change(1s, "a b-"), change(2s, "a b")])
-  expect frames == play(selector, inputs, [])
+  expect frames == play(selector, inputs)
   expect fired(frames) == [Selection { time: 2.32s, id: "b" }]
 }
 

@@ -45,12 +45,49 @@ pub fn follow(
   record(start, end, time => selector.dots(time - lag)[at].position, rate)
 }
 
+// Keeps to the point that's halfway between two dots.
+pub fn halfway(
+  selector: Selector,
+  a: Size,
+  b: Size,
+  start: Duration,
+  end: Duration,
+  lag: Duration = 100ms,
+  rate: Int = 25,
+) -> List<Input> {
+  record(start, end, time => {
+    dots = selector.dots(time - lag)
+    dots[a].position.plus(dots[b].position).times(0.5)
+  }, rate)
+}
+
 // The deviation is for each axis, in orbit radii.
 pub fn with_noise(inputs: [Input], deviation: F64, seed: Int) -> List<Input> {
   var rng = random.new(seed)
   inputs.map(input => {
     noise = Point { x: rng.normal(), y: rng.normal() }.times(deviation)
     Input { ..input, position: input.position.plus(noise) }
+  })
+}
+
+// Replaces one sample in every `period` with a stray reading, starting with the one at `first`.
+pub fn with_strays(
+  take inputs: List<Input>,
+  period: Size,
+  first: Size = 0,
+  stray: Point = Point { x: -40.0, y: 0.0 },
+) -> List<Input> {
+  for at in first..inputs.size {
+    if (at - first) % period == 0 { inputs[at].position = stray }
+  }
+
+  inputs
+}
+
+// Multiplies every y by `height`, so that a circle becomes an ellipse.
+pub fn flattened(inputs: [Input], height: F64) -> List<Input> {
+  inputs.map(input => {
+    Input { ..input, position: Point { ..input.position, y: input.position.y * height } }
   })
 }
 
@@ -79,6 +116,7 @@ pub fn selected_ids(selector: Selector, inputs: [Input]) -> List<Text> {
 }
 
 pub type Count = Int where 2 <= it <= 12
+pub type Eighth = Int where 0 <= it < 8
 
 // Draws options from the ranges that suit a person. Closer speeds only lengthen the window, and
 // with it the test.
