@@ -8,7 +8,7 @@ const trials = 200
 
 const hand = Options { slowest: 90, fastest: 180, max_lag: 700ms }
 
-fn menu(count: Size, spacing: F64 = 0.0, options: Options = Options {}) -> Selector {
+fn menu(count: Size, options: Options = Options {}, spacing: F64 = 0.0) -> Selector {
   choices = List.filled_by(count, at => {
     Choice { id: "{at}", center: Point { x: spacing * F64(at), y: 0.0 }, radius: 1.0 }
   })
@@ -18,6 +18,13 @@ fn menu(count: Size, spacing: F64 = 0.0, options: Options = Options {}) -> Selec
 
 fn jitter(edit rng: random.Rng, deviation: F64) -> Point {
   Point { x: rng.normal(), y: rng.normal() }.times(deviation)
+}
+
+fn outcome(take times: List<Duration>, wrong: Int) -> Text {
+  times.sort()
+  median = if times.get(times.size / 2) is some(time) { "{time.ms()} ms" } else { "none" }
+  longest = if times.last() is some(time) { "{time.ms()} ms" } else { "none" }
+  "{times.size} right and {wrong} wrong, median {median}, longest {longest}"
 }
 
 // Follows one dot for up to 10 seconds at 60 Hz, and returns what was selected and how soon.
@@ -41,31 +48,28 @@ fn report_following(count: Size, noise: F64) {
     if id == "{round % count}" { times.push(elapsed) } else { wrong += 1 }
   }
 
-  median = if times.sorted().get(times.size / 2) is some(time) { "{time.ms()} ms" } else { "none" }
-  Console.print(
-    "{count} choices, noise {noise}: {times.size} right and {wrong} wrong of {trials}, median {median}"
-  )
+  Console.print("{trials} followers, {count} choices, noise {noise}: {outcome(times, wrong)}")
 }
 
-// Follows one dot, and changes to another while the first one's confidence is growing.
-fn report_changing(name: Str, options: Options, count: Size, spacing: F64, noise: F64 = 0.2) {
+// Follows one dot, and switches to another while the first one's confidence is growing.
+fn report_switching(name: Str, options: Options, count: Size, spacing: F64, noise: F64 = 0.2) {
   var rng = random.new(1), second = 0, first = 0, late = 0, latest = 0s
   for round in 0..trials * 5 {
-    var selector = menu(count, spacing, options)
+    var selector = menu(count, options, spacing)
     at = round % count
     next = (at + 1 + rng.below(count - 1)) % count
     start = 1ms * rng.below(60_000)
-    change = selector.window() + 1ms * rng.below(700)
+    switch = selector.window() + 1ms * rng.below(700)
     for step in 0..3600 {
       elapsed = 1s * step / 60
-      dot = selector.dots(start + elapsed - 100ms)[if elapsed < change { at } else { next }]
+      dot = selector.dots(start + elapsed - 100ms)[if elapsed < switch { at } else { next }]
       position = dot.position.plus(jitter(edit rng, noise))
       id = selector.observe(start + elapsed, position) else continue
       if id == "{next}" { second += 1 }
       if id == "{at}" {
         first += 1
-        if elapsed - change > 1.2s { late += 1 }
-        latest = max(latest, elapsed - change)
+        if elapsed - switch > 1.2s { late += 1 }
+        latest = max(latest, elapsed - switch)
       }
 
       break
@@ -73,7 +77,7 @@ fn report_changing(name: Str, options: Options, count: Size, spacing: F64, noise
   }
 
   Console.print(
-    "changing among {count} dots, {spacing} apart, {name} options, noise {noise}: {second} got the second, and {first} the first, {late} of them over 1.2 s later, and up to {latest.ms()} ms"
+    "switching among {count} dots, {spacing} apart, {name} options, noise {noise}: {second} got the second, and {first} the first, {late} of them over 1.2 s later, and up to {latest.ms()} ms"
   )
 }
 
@@ -81,7 +85,7 @@ fn report_changing(name: Str, options: Options, count: Size, spacing: F64, noise
 fn report_stopping(rate: Int) {
   var rng = random.new(1), fired = 0, latest = 0s
   for _ in 0..trials * 5 {
-    var selector = menu(4, options: Options { slowest: 60, fastest: 120 })
+    var selector = menu(4, Options { slowest: 60, fastest: 120 })
     start = 1ms * rng.below(60_000)
     stop = selector.window() + 1ms * rng.below(700)
     for step in 0..10 * rate {
@@ -159,13 +163,6 @@ fn report_scrolling(count: Size, speed: F64) {
   Console.print("one of {count} choices scrolls at {speed}: {outcome(times, wrong)}")
 }
 
-fn outcome(take times: List<Duration>, wrong: Int) -> Text {
-  times.sort()
-  median = if times.get(times.size / 2) is some(time) { "{time.ms()} ms" } else { "none" }
-  longest = if times.last() is some(time) { "{time.ms()} ms" } else { "none" }
-  "{times.size} right and {wrong} wrong, median {median}, longest {longest}"
-}
-
 fn is_away(since_first_move: Duration, period: Duration) -> Bool {
   since_first_move >= 0s and since_first_move / period % 2 == 0
 }
@@ -207,8 +204,8 @@ fn main() {
 
   for (name, options) in [("default", Options {}), ("hand", hand)] {
     for count in [8, 24] {
-      for spacing in [5.0, 3.0, 0.0] { report_changing(name, options, count, spacing) }
-      report_changing(name, options, count, 0.0, noise: 0.0)
+      for spacing in [5.0, 3.0, 0.0] { report_switching(name, options, count, spacing) }
+      report_switching(name, options, count, 0.0, noise: 0.0)
     }
   }
 
