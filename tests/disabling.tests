@@ -27,7 +27,7 @@ test "nor does it discard any evidence" {
   expect fired[0].time < 4.6s
 }
 
-test "a disabled choice is still a rival, so a person who changes to it gets nothing" {
+test "a disabled choice is still a rival, so a person who switches to it gets nothing" {
   inputs = following(12, 8, 0s, 2.6s) + following(12, 4, 2.6s, 10s)
   expect selections(Selector.new(listed("0 1 2 3 (4) 5 6 7 8 9 10 11")), inputs).is_empty()
 }

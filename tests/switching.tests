@@ -1,4 +1,4 @@
-// A person changes from one dot to another before the first is selected.
+// A person switches from one dot to another before the first is selected.
 
 import random
 import ../pursuit { Options, Point, Selector }
@@ -7,7 +7,7 @@ import ./visitor {
   selections, with_noise, with_strays,
 }
 
-test "a person who changes dots gets the second, and its confidence starts from nothing" {
+test "a person who switches dots gets the second, and its confidence starts from nothing" {
   var selector = menu(8)
   (first, second) = (each(0..8), each(0..8))
   if first == second { return }
@@ -29,15 +29,15 @@ test "a person who changes dots gets the second, and its confidence starts from 
 
 // The input at the second dot is dropped as strays at first, so the first dot keeps the best score.
 test "a dot that was nearly selected doesn't fire once the person has left it" {
-  (count, options, first, second, start, change, end, due) = each(
+  (count, options, first, second, start, switch, end, due) = each(
     (4, Options {}, 2, 1, 2.8s, 5.08s, 7.48s, 6.92s),
     (8, hand, 6, 7, 2.2s, 9.96s, 18s, 16.36s),
   )
 
   var selector = menu(count, options)
-  expect feed(edit selector, follow(selector, first, start, change, rate: 25)) == []
-  expect selector.dots(change)[first].confidence > 0.85
-  expect feed(edit selector, follow(selector, second, change, end, rate: 25))
+  expect feed(edit selector, follow(selector, first, start, switch, rate: 25)) == []
+  expect selector.dots(switch)[first].confidence > 0.85
+  expect feed(edit selector, follow(selector, second, switch, end, rate: 25))
     == [Selection { time: due, id: "{second}" }]
 }
 
@@ -52,33 +52,33 @@ test "after 100 ms of looking elsewhere, confidence fades twice as fast as it gr
   expect levels == [40.0, 40.0, 32.0, 24.0, 16.0, 8.0, 0.0, 0.0]
 }
 
-test "a change at any moment gets the second dot alone" (count: Count, seed: u32) {
+test "a switch at any moment gets the second dot alone" (count: Count, seed: u32) {
   var rng = random.new(seed)
   selector = menu(count, each(Options {}, hand))
   [first, second] = rng.sample(List.filled_by(count, at => at), 2) else panic("expected two")
   start = 1ms * rng.below(60_000)
-  change = start + (selector.window() + 700ms) * rng.below(1000) / 1000
-  inputs = follow(selector, first, start, change, rate: 25)
-    + follow(selector, second, change, change + selector.window() + 1s, rate: 25)
+  switch = start + (selector.window() + 700ms) * rng.below(1000) / 1000
+  inputs = follow(selector, first, start, switch, rate: 25)
+    + follow(selector, second, switch, switch + selector.window() + 1s, rate: 25)
 
   expect selected_ids(selector, with_noise(inputs, 0.1, seed)) == ["{second}"]
 }
 
 // Where orbits are close, the second dot can pass for the first for a while. See README.md.
-test "a change never selects a third dot, however close the orbits are" (count: Count, seed: u32) {
+test "a switch never selects a third dot, however close the orbits are" (count: Count, seed: u32) {
   var rng = random.new(seed)
   selector = menu(count, spacing: each(0.0, 1.0, 2.5))
   [first, second] = rng.sample(List.filled_by(count, at => at), 2) else panic("expected two")
   start = 1ms * rng.below(60_000)
-  change = start + (selector.window() + 700ms) * rng.below(1000) / 1000
-  inputs = follow(selector, first, start, change, rate: 25)
-    + follow(selector, second, change, change + selector.window() * 2 + 1s, rate: 25)
+  switch = start + (selector.window() + 700ms) * rng.below(1000) / 1000
+  inputs = follow(selector, first, start, switch, rate: 25)
+    + follow(selector, second, switch, switch + selector.window() * 2 + 1s, rate: 25)
 
   ids = selected_ids(selector, with_noise(inputs, 0.1, seed))
   expect ids.last() == "{second}" and ids.all(id => id == "{first}" or id == "{second}")
 }
 
-test "a hand that changes dots in flattened circles doesn't get the one between their speeds" {
+test "a hand that switches dots in flattened circles doesn't get the one between their speeds" {
   selector = menu(12, hand, spacing: 0.0)
   inputs = follow(selector, 2, 0s, 8s, rate: 25) + follow(selector, 0, 8s, 25s, rate: 25)
   expect selected_ids(selector, flattened(inputs, 0.8)).first() == "0"
@@ -96,9 +96,9 @@ test "nor does a person with a short hold and the default speeds" {
   expect selected_ids(selector, with_noise(inputs, 0.3, 3)).first() == "2"
 }
 
-// The likeliest change to mislead is one near the middle of a window, between dots that go the same
+// The likeliest switch to mislead is one near the middle of a window, between dots that go the same
 // way. A short hold and a low min_score let even a brief lead select.
-test "no change gets a dot that was never followed, whatever the options" (seed: u32) {
+test "no switch gets a dot that was never followed, whatever the options" (seed: u32) {
   set_time_limit(120s)
   var rng = random.new(seed)
   options = Options {
@@ -113,10 +113,10 @@ test "no change gets a dot that was never followed, whatever the options" (seed:
   same_way = List.filled_by(count, at => at).filter(at => selector.motions()[at].direction == way)
   [first, second] = rng.sample(same_way, 2) else panic("expected two")
   start = 1ms * rng.below(60_000)
-  change = start + selector.window() * rng.between(40, 90) / 100
-  end = change + selector.window() + options.hold + 1s
-  inputs = follow(selector, first, start, change, options.max_lag * rng.below(101) / 100, rate: 25)
-    + follow(selector, second, change, end, options.max_lag * rng.below(101) / 100, rate: 25)
+  switch = start + selector.window() * rng.between(40, 90) / 100
+  end = switch + selector.window() + options.hold + 1s
+  inputs = follow(selector, first, start, switch, options.max_lag * rng.below(101) / 100, rate: 25)
+    + follow(selector, second, switch, end, options.max_lag * rng.below(101) / 100, rate: 25)
 
   seen = with_noise(flattened(inputs, 0.8 + 0.2 * rng.float()), 0.1 * F64(rng.between(0, 3)), seed)
   ids = selected_ids(selector, seen)
@@ -124,18 +124,18 @@ test "no change gets a dot that was never followed, whatever the options" (seed:
   expect ids.filter(id => id != "{first}" and id != "{second}") == []
 }
 
-fn changing(
+fn switching(
   selector: Selector,
   first: Size,
   second: Size,
-  change: Duration,
+  switch: Duration,
   end: Duration,
 ) -> List<Input> {
-  follow(selector, first, 0s, change, rate: 50) + follow(selector, second, change, end, rate: 50)
+  follow(selector, first, 0s, switch, rate: 50) + follow(selector, second, switch, end, rate: 50)
 }
 
 test "on a shared orbit, a dot that was left seconds ago doesn't fire" {
-  (count, options, first, second, change, due, end) = each(
+  (count, options, first, second, switch, due, end) = each(
     (24, Options {}, 9, 2, 6.8s, 14.4s, 15s),
     (8, hand, 1, 4, 4.6s, 11.6s, 12s),
     (8, hand, 1, 4, 6.3s, 12.7s, 13s),
@@ -143,37 +143,37 @@ test "on a shared orbit, a dot that was left seconds ago doesn't fire" {
   )
 
   selector = menu(count, options, spacing: 0.0)
-  fired = selections(selector, changing(selector, first, second, change, end))
+  fired = selections(selector, switching(selector, first, second, switch, end))
   expect fired.map(selection => selection.id) == ["{second}"]
   expect fired[0].time <= due
 }
 
 test "nor does it keep any confidence" {
   var selector = menu(24, spacing: 0.0)
-  for input in changing(selector, 9, 2, 6.8s, 15s) {
+  for input in switching(selector, 9, 2, 6.8s, 15s) {
     _ = selector.observe(input.time, input.position)
     expect input.time < 8.4s or selector.dots(input.time)[9].confidence == 0.0
   }
 }
 
-test "a change on a shared orbit goes the same way when it's shifted and scaled" {
+test "a switch on a shared orbit goes the same way when it's shifted and scaled" {
   selector = menu(24, spacing: 0.0)
-  inputs = changing(selector, 9, 2, 6.8s, 15s)
+  inputs = switching(selector, 9, 2, 6.8s, 15s)
   fired = selections(selector, moved(inputs, 0.001, Point { x: 5.0, y: -3.0 }))
   expect fired.map(selection => selection.id) == ["2"]
   expect fired == selections(selector, inputs)
 }
 
-test "a little noise and some wild readings don't hide a change" (seed: u32) {
+test "a little noise and some wild readings don't hide a switch" (seed: u32) {
   selector = menu(8, hand, spacing: 0.0)
-  inputs = with_noise(changing(selector, 1, 4, 4.6s, 12s), 0.02, seed)
+  inputs = with_noise(switching(selector, 1, 4, 4.6s, 12s), 0.02, seed)
   expect selected_ids(selector, with_strays(inputs, 13)) == ["4"]
 }
 
 // Within the last second alone, the samples on one side of such a blink can look like strays.
 test "nor does the longest blink" {
   var selector = menu(24, Options { hold: 1m }, spacing: 0.0)
-  inputs = changing(selector, 9, 2, 7.8s, 10.6s)
+  inputs = switching(selector, 9, 2, 7.8s, 10.6s)
   blink = 9s + 20ms * each(0..4)
   seen = inputs.filter(input => not (blink <= input.time < blink + 480ms))
   levels = seen.map(input => {
@@ -200,19 +200,19 @@ test "a dot that was left only fades after 1.2 s, however close the orbits are" 
   second = each(any_other, (first + 2) % count)
   if second == first { return }
   start = 1ms * rng.below(60_000)
-  change = start + selector.window() + 1ms * rng.between(-1000, 3000)
+  switch = start + selector.window() + 1ms * rng.between(-1000, 3000)
   lag = options.max_lag * rng.between(0, 4) / 4
-  inputs = record(start, change + selector.window() / 2 + 1s, time => {
-    selector.dots(time - lag)[if time < change { first } else { second }].position
+  inputs = record(start, switch + selector.window() / 2 + 1s, time => {
+    selector.dots(time - lag)[if time < switch { first } else { second }].position
   }, rate: rng.between(10, 25))
 
-  blink = change + 1ms * rng.below(2000)
+  blink = switch + 1ms * rng.below(2000)
   reopened = blink + 1ms * rng.below(400)
   var before = 0.0
   for input in inputs.filter(seen => not (blink <= seen.time < reopened)) {
     _ = selector.observe(input.time, input.position)
     confidence = selector.dots(input.time)[first].confidence
-    expect input.time <= change + 1.2s or confidence < before or confidence == 0.0
+    expect input.time <= switch + 1.2s or confidence < before or confidence == 0.0
     before = confidence
   }
 }
