@@ -1,7 +1,7 @@
 import random
 import ./paths { clockwise, counterclockwise, following }
 
-test "any lag within the limit costs nothing" {
+test "any lag within the limit leaves the score at 1" {
   motion = each(clockwise, counterclockwise)
   expect score(following(motion, each(0s, 100ms, 250ms)), motion, 250ms).is_near(1.0, 1e-9)
 }
@@ -11,7 +11,7 @@ test "running ahead or too far behind lowers the score" {
   expect score(following(motion, each(-500ms, 750ms)), motion, 250ms).is_near(0.0, 1e-9)
 }
 
-test "going the other way doesn't match" {
+test "input that goes the other way than a dot scores 0" {
   expect score(following(counterclockwise, 0s), clockwise, 250ms).is_near(0.0, 1e-9)
 }
 

@@ -31,7 +31,9 @@ test "the window grows with the number of choices" {
   expect windows == [1.6s, 1.6s, 2.7s, 2.7s, 4.05s, 6.75s]
 }
 
-test "the default lag doesn't lengthen it, and a hand's does by under a third" (count: Count) {
+test "the default lag doesn't lengthen the window, and a hand's does by under a third" (
+  count: Count,
+) {
   expect window(count, Options {}) == window(count, Options { max_lag: 0s })
 
   hand = Options { slowest: 90, fastest: 180, max_lag: 700ms }

@@ -64,7 +64,7 @@ test "input that selects nothing, or several choices, does the same when shifted
   }
 }
 
-test "any visit does, whatever the options" (
+test "any visit goes the same way when it's shifted and scaled, whatever the options" (
   count: Count,
   acts: Acts,
   seed: u32,
@@ -85,7 +85,7 @@ test "any visit does, whatever the options" (
 
 // Whole pixels give many equal readings and distances. Nothing is rounded in moving them by whole
 // pixels or doubling them, so even those ties have to come out the same.
-test "so does a visit that's tracked in coarse pixels" (
+test "a visit in coarse pixels goes the same way when it's shifted and scaled" (
   acts: Acts,
   seed: u32,
   shift: i32,

@@ -27,7 +27,7 @@ test "an older caller can still match every reason for a refusal" {
   expect refusal(["a", "a"]) == "repeated a" and refusal(["a", "b"]) is none
 }
 
-test "and build a dot, and borrow the motions" {
+test "an older caller can still build a dot, and borrow the motions" {
   selector = start(["a"])
   expect selector.dots(0s) == [Dot { id: "a", position: Point { x: 1.0, y: 0.0 }, confidence: 0.0 }]
   expect lend_motions(selector).size == 1

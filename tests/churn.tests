@@ -180,7 +180,7 @@ test "no choice is selected until it has been enabled for a window and a hold" (
   }
 }
 
-test "changes to the others don't alter my dot, my confidence or when I get my choice" (
+test "changes to other choices don't alter my dot, my confidence or when I get my choice" (
   room: SmallRoom,
   seed: u32,
 ) {

@@ -12,11 +12,11 @@ test "quieter and louder go the ways that they ask, and keep their order" {
   expect selections(selector, following(2, 0, 0s, 3s)) == [Selection { time: 2.32s, id: "louder" }]
 }
 
-test "starting choices that ask go first" {
+test "starting choices that ask for a direction take their motions first" {
   expect motion_numbers(Selector.new(listed("a b c+ d+")), 4) == [1, 2, 0, 3]
 }
 
-test "a disabled choice can ask too" {
+test "a disabled choice can ask for a direction" {
   selector = Selector.with_room(listed("a (b+)"), 4)
   expect motion_numbers(selector, 4) == [1, 0]
   expect selections(selector, following(4, 0, 0s, 5s)).is_empty()
@@ -30,7 +30,7 @@ test "a start is refused if too many ask for one direction, until there's more r
   expect Selector.with_room(choices, room) succeeds
 }
 
-test "new choices that ask go first, and take what has been free the longest of what suits them" {
+test "new choices that ask for a direction go first, and take the longest free motion that suits" {
   var selector = Selector.with_room(listed("a b c d"), 8)
   for words in ["b c d", "b c d e f- g+ h+"] { selector.set_choices(listed(words)) }
   expect motion_numbers(selector, 8) == [1, 2, 3, 6, 5, 4, 7]

@@ -20,7 +20,7 @@ test "following a disabled choice selects nothing" {
 }
 
 // If b were selected at 2.32 s, and that were only hidden, c would have to wait until 4.66 s.
-test "nor does it discard any evidence" {
+test "following a disabled choice discards no evidence" {
   inputs = following(4, 1, 0s, 2.4s) + following(4, 2, 2.4s, 5s)
   fired = selections(Selector.new(listed("a (b) c d")), inputs)
   expect fired.map(selection => selection.id) == ["c"]

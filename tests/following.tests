@@ -59,7 +59,7 @@ test "a blink doesn't start the evidence again" {
   expect selected_ids(selector, inputs) == ["3"]
 }
 
-test "a long pause or a reset does" {
+test "a long pause or a reset starts the evidence again" {
   var selector = menu(4)
   expect feed(edit selector, follow(selector, 3, 0s, 2.2s)).is_empty()
   expect selector.dots(2.2s)[3].confidence > 0.5
@@ -87,20 +87,20 @@ test "a bad or repeated sample changes nothing" {
   expect selections(selector, rest) == selections(before, rest)
 }
 
-test "a tracker's wild readings don't get in the way" {
+test "a stray reading of any size doesn't keep a follower from their choice" {
   selector = menu(8)
   inputs = with_noise(follow(selector, 5, 0s, 3s), 0.2, 1)
   stray = Point { x: each(-40.0, F64.max_value()), y: 0.0 }
   expect selected_ids(selector, with_strays(inputs, 13, stray: stray)) == ["5"]
 }
 
-test "nor do they when they're a quarter of the input" {
+test "a noisy follower gets their choice though a quarter of the input is strays" {
   selector = menu(8)
   inputs = with_noise(follow(selector, 5, 0s, 3s), 0.2, 1)
   expect selected_ids(selector, with_strays(inputs, 4)) == ["5"]
 }
 
-test "a large menu works too" {
+test "a follower gets their choice from a menu of 40" {
   selector = menu(40)
   at = each(0, 9, 14, 25, 39)
   inputs = follow(selector, at, 0s, selector.window() + 1s, rate: 20)
@@ -183,7 +183,7 @@ test "a follower on a shared orbit gets their choice on time" {
 }
 
 // Among so many, some dot at nearly the same speed is often better placed for the last second.
-test "so does one who is always a little too late or too early" {
+test "a follower who is always a little too late or too early gets their choice on time" {
   selector = menu(24, spacing: 0.0)
   at = each(0..24)
   expect selections(selector, follow(selector, at, 0s, 8s, each(-60ms, 330ms), rate: 25))

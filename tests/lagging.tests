@@ -25,12 +25,12 @@ test "a hand that falls behind its dot gets its own choice" {
   expect_own_choice(menu(8, hand, spacing: 0.0), 7, Ramp { first: 0s, last: 700ms, length: 6s })
 }
 
-test "so does a person who catches up" {
+test "a person who catches up with their dot gets their own choice" {
   selector = menu(8, Options { max_lag: 600ms }, spacing: 0.0)
   expect_own_choice(selector, 2, Ramp { first: 600ms, last: 100ms, length: 4.5s })
 }
 
-test "and one who catches up from far behind, whichever dot they follow" {
+test "a person who catches up from far behind gets their own choice, whichever it is" {
   selector = menu(12, Options { max_lag: 1s }, spacing: 0.0)
   expect_own_choice(selector, each(0..12), Ramp { first: 700ms, last: 100ms, length: 7s })
 }
@@ -101,7 +101,7 @@ test "a rest on the orbit doesn't hasten the selection of a hand that then catch
 
 // The seeds are fixed, since the look passes for following with about one in 10,000, which is a
 // limit that README.md gives. The last one once got another choice.
-test "so does one who looks anywhere near it, for any time" {
+test "a look near the button before a changing lag doesn't get a person another choice" {
   set_time_limit(120s)
   seed = each(each(0..200), 793_293_755)
   var rng = random.new(seed)

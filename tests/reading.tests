@@ -43,7 +43,7 @@ test "looking at each button of a round menu in turn selects nothing" {
   expect selections(round_menu(), gaze(rests, 50)) == []
 }
 
-test "nor does it with noise and an uneven pace" {
+test "reading a round menu with noise and an uneven pace selects nothing" {
   seed = each(0..200)
   var rng = random.new(seed)
   var rests: List<Rest> = [Rest { spot: Point { x: 0.0, y: 0.0 }, length: 3s }]
@@ -93,7 +93,7 @@ test "a follower isn't taken for a reader" {
     == [Selection { time: 2.32s, id: "{at}" }]
 }
 
-test "nor is one whose tracker repeats each reading for 100 ms, or whose eyes keep catching up" {
+test "a follower isn't taken for a reader if readings repeat for 100 ms, or eyes keep catching up" {
   selector = menu(8, spacing: 0.0)
   at = each(0..8)
   repeats = each(true, false)

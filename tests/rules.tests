@@ -36,7 +36,7 @@ test "motionless input selects nothing" (position: Point, count: Eighth) {
   expect selections(menu(count), record(0s, 4s, _ => position)).is_empty()
 }
 
-test "nor does a steady gaze through a noisy tracker" (seed: u32) {
+test "a steady gaze through a noisy tracker selects nothing" (seed: u32) {
   inputs = record(0s, 6s, _ => Point { x: 0.3, y: 0.7 }, rate: 30)
   expect selections(menu(8), with_noise(inputs, 0.01, seed)).is_empty()
 }
@@ -52,7 +52,7 @@ test "input halfway between two dots selects neither" {
   }
 }
 
-test "nor does it select the dot whose speed is halfway between theirs" {
+test "input halfway between two dots doesn't select the dot whose speed is between theirs" {
   selector = menu(24)
   (a, b) = each((0, 14), (9, 19))
   inputs = halfway(selector, a, b, 0s, selector.window() * 4)
@@ -81,7 +81,7 @@ test "a tracker that flips between two people, each following a dot, selects not
   expect selected_ids(selector, with_noise(inputs, 0.1, 1)).is_empty()
 }
 
-test "nor does a person who looks at each of two dots for half of every window" {
+test "a person who looks at each of two dots for half of every window selects nothing" {
   selector = menu(12, spacing: 13.0)
   turn = selector.window() / 2
   inputs = record(0s, 10s, time => selector.dots(time)[time / turn % 2].position, rate: 50)

@@ -84,13 +84,13 @@ test "a hand that switches dots in flattened circles doesn't get the one between
   expect selected_ids(selector, flattened(inputs, 0.8)).first() == "0"
 }
 
-test "nor does one that does so through noise" {
+test "a hand that switches dots through noise doesn't get the one between their speeds" {
   selector = menu(12, hand, spacing: 0.0)
   inputs = follow(selector, 10, 25s, 31.9s, rate: 30) + follow(selector, 8, 31.9s, 50s, rate: 30)
   expect selected_ids(selector, with_noise(inputs, 0.2, each(0..100))).first() == "8"
 }
 
-test "nor does a person with a short hold and the default speeds" {
+test "a switch with a short hold and the default speeds doesn't get a third dot" {
   selector = menu(12, Options { hold: 200ms }, spacing: 0.0)
   inputs = follow(selector, 0, 30.6s, 32.3s, rate: 30) + follow(selector, 2, 32.3s, 36s, rate: 30)
   expect selected_ids(selector, with_noise(inputs, 0.3, 3)).first() == "2"
@@ -148,7 +148,7 @@ test "on a shared orbit, a dot that was left seconds ago doesn't fire" {
   expect fired[0].time <= due
 }
 
-test "nor does it keep any confidence" {
+test "on a shared orbit, a dot that was left seconds ago keeps no confidence" {
   var selector = menu(24, spacing: 0.0)
   for input in switching(selector, 9, 2, 6.8s, 15s) {
     _ = selector.observe(input.time, input.position)
@@ -171,7 +171,7 @@ test "a little noise and some wild readings don't hide a switch" (seed: u32) {
 }
 
 // Within the last second alone, the samples on one side of such a blink can look like strays.
-test "nor does the longest blink" {
+test "the longest blink doesn't hide a switch" {
   var selector = menu(24, Options { hold: 1m }, spacing: 0.0)
   inputs = switching(selector, 9, 2, 7.8s, 10.6s)
   blink = 9s + 20ms * each(0..4)

@@ -6,7 +6,7 @@ import ./menus {
 }
 import ./visitor { Selection, feed }
 
-test "asking for the way that it's going, and then not asking, changes nothing" {
+test "nothing changes if a choice asks for the way that it's going, and then stops asking" {
   selector = Selector.with_room(listed("a b"), 4)
   inputs = following(4, 1, 0s, 3s)
   frames = play(selector, inputs, [change(1s, "a b-"), change(2s, "a b")])
@@ -23,14 +23,14 @@ test "a choice that turns around has a new motion and no confidence at once" {
   expect feed(edit selector, following(4, 1, 2.2s, 5s)).is_empty()
 }
 
-test "it waits, even if its new motion was followed all along" {
+test "a choice that turns around waits, even if its new motion was followed all along" {
   selector = Selector.with_room(listed("a b"), 4)
   frames = play(selector, following(4, 3, 0s, 5s), [change(2.2s, "a b+")])
   expect_no_confidence(frames, "b", 0s, 3.8s)
   expect fired(frames) == [Selection { time: 4.52s, id: "b" }]
 }
 
-test "giving the list again before every sample doesn't turn it again" {
+test "giving the list again before every sample doesn't turn a choice around again" {
   selector = Selector.with_room(listed("a b"), 4)
   inputs = following(4, each(1, 3), 0s, 5s)
   changes = inputs.map(input => change(input.time, if input.time < 2.2s { "a b" } else { "a b+" }))
@@ -45,7 +45,7 @@ test "two choices can swap directions in a full room, and neither inherits from 
   expect feed(edit selector, following(2, 0, 2.2s, 5s)) == [Selection { time: 4.52s, id: "b" }]
 }
 
-test "one that turns around and back between two samples still waits" {
+test "a choice that turns around and back between two samples still waits" {
   var selector = Selector.with_room(listed("a"), 2)
   expect feed(edit selector, following(2, 0, 0s, 2.2s)).is_empty()
   for words in ["a-", "a+"] { selector.set_choices(listed(words)) }

@@ -39,7 +39,7 @@ test "a choice that's enabled after it has long been followed still waits" {
   expect fired(frames) == [Selection { time: 12.32s, id: "b" }]
 }
 
-test "so does one that was only disabled or removed between two samples" {
+test "a choice that was only disabled or removed between two samples still waits" {
   var selector = Selector.new(listed("a b c d"))
   expect feed(edit selector, following(4, 1, 0s, 2.2s)).is_empty()
   expect selector.dots(2.2s)[1].confidence > 0.75

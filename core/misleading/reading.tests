@@ -12,7 +12,7 @@ test "input rests and jumps if it moves every 200 ms, and not if it does every 1
   expect results == [false, false, true, true]
 }
 
-test "nor does a follower who was resting at first" {
+test "a follower who was resting at first doesn't count as resting and jumping" {
   samples = following(clockwise, 0s).map(sample => {
     Sample { ..sample, position: clockwise.offset_at(max(sample.time, 700ms)) }
   })
