@@ -4,8 +4,32 @@ import random
 import ../pursuit { Options, Point, Selector }
 import ./menus { play }
 import ./visitor {
-  Count, Input, Selection, any_options, follow, halfway, hand, menu, moved, record, selected_ids,
-  selections, with_noise,
+  Count, Eighth, Input, Selection, any_options, follow, halfway, hand, menu, moved, record,
+  selected_ids, selections, with_noise,
+}
+
+test "shifting and scaling change neither the choice nor its time" (
+  at: Eighth,
+  seed: u32,
+  shift_x: i16,
+  shift_y: i16,
+  power: i8,
+) {
+  selector = menu(8)
+  inputs = with_noise(follow(selector, at, 0s, 4s), 0.4, seed)
+  expected = selections(selector, inputs)
+  expect not expected.is_empty()
+
+  shift = Point { x: F64(shift_x), y: F64(shift_y) }
+  expect selections(selector, moved(inputs, 1.07.powi(power), shift)) == expected
+}
+
+test "the units can be as large or as small as floats go" {
+  selector = menu(4)
+  inputs = moved(with_noise(follow(selector, 1, 0s, 3s), 0.1, 1), 1.0, Point { x: -5.0, y: 0.0 })
+  scaled = moved(inputs, each(1e-305, 1e308), Point { x: 0.0, y: 0.0 })
+  expect selected_ids(selector, scaled) == ["1"]
+  expect selections(selector, scaled) == selections(selector, inputs)
 }
 
 // To stare is to keep still through a noisy tracker, and to freeze is to repeat one reading.
@@ -100,6 +124,14 @@ test "a visit in coarse pixels goes the same way when it's shifted and scaled" (
   scale = 2.0.powi(power)
   offset = Point { x: F64(shift), y: 7.0 }.times(scale)
   expect play(selector, moved(inputs, scale, offset)) == play(selector, inputs)
+}
+
+test "a switch on a shared orbit goes the same way when it's shifted and scaled" {
+  selector = menu(24, spacing: 0.0)
+  inputs = follow(selector, 9, 0s, 6.8s, rate: 50) + follow(selector, 2, 6.8s, 15s, rate: 50)
+  fired = selections(selector, moved(inputs, 0.001, Point { x: 5.0, y: -3.0 }))
+  expect fired.map(selection => selection.id) == ["2"]
+  expect fired == selections(selector, inputs)
 }
 
 test "input that's turned by 20 degrees either way selects the same choice on time" {

@@ -2,7 +2,7 @@
 
 import random
 import ../pursuit { Options, Point, Speed }
-import ./visitor { Count, Input, flattened, follow, menu, record, selections, with_noise }
+import ./visitor { Count, Eighth, Input, flattened, follow, menu, record, selections, with_noise }
 
 test "stopping just before a selection cancels it" {
   selector = menu(8)
@@ -66,6 +66,16 @@ test "nothing gains from a second after a noisy stop, at any speed" (speed: Spee
     expect input.time <= stop + 1s or confidence <= before
     before = confidence
   }
+}
+
+test "motionless input selects nothing" (position: Point, count: Eighth) {
+  if not position.is_finite() { return }  // Those are refused.
+  expect selections(menu(count), record(0s, 4s, _ => position)).is_empty()
+}
+
+test "a steady gaze through a noisy tracker selects nothing" (seed: u32) {
+  inputs = record(0s, 6s, _ => Point { x: 0.3, y: 0.7 }, rate: 30)
+  expect selections(menu(8), with_noise(inputs, 0.01, seed)).is_empty()
 }
 
 test "a straight sweep selects nothing" {

@@ -3,8 +3,8 @@
 import random
 import ../pursuit { Options, Point, Selector }
 import ./visitor {
-  Count, Input, Selection, feed, flattened, follow, hand, menu, moved, record, selected_ids,
-  selections, with_noise, with_strays,
+  Count, Input, Selection, feed, flattened, follow, hand, menu, record, selected_ids, selections,
+  with_noise, with_strays,
 }
 
 test "a person who switches dots gets the second, and its confidence starts from nothing" {
@@ -154,14 +154,6 @@ test "on a shared orbit, a dot that was left seconds ago keeps no confidence" {
     _ = selector.observe(input.time, input.position)
     expect input.time < 8.4s or selector.dots(input.time)[9].confidence == 0.0
   }
-}
-
-test "a switch on a shared orbit goes the same way when it's shifted and scaled" {
-  selector = menu(24, spacing: 0.0)
-  inputs = switching(selector, 9, 2, 6.8s, 15s)
-  fired = selections(selector, moved(inputs, 0.001, Point { x: 5.0, y: -3.0 }))
-  expect fired.map(selection => selection.id) == ["2"]
-  expect fired == selections(selector, inputs)
 }
 
 test "a little noise and some wild readings don't hide a switch" (seed: u32) {

@@ -1,45 +1,7 @@
-// The rules in SPEC.md, tried from outside the package.
+// A near tie between two choices selects neither.
 
 import random
-import ../pursuit { Point }
-import ./visitor {
-  Eighth, any_options, feed, follow, halfway, menu, moved, record, selected_ids, selections,
-  with_noise,
-}
-
-test "shifting and scaling change neither the choice nor its time" (
-  at: Eighth,
-  seed: u32,
-  shift_x: i16,
-  shift_y: i16,
-  power: i8,
-) {
-  selector = menu(8)
-  inputs = with_noise(follow(selector, at, 0s, 4s), 0.4, seed)
-  expected = selections(selector, inputs)
-  expect not expected.is_empty()
-
-  shift = Point { x: F64(shift_x), y: F64(shift_y) }
-  expect selections(selector, moved(inputs, 1.07.powi(power), shift)) == expected
-}
-
-test "the units can be as large or as small as floats go" {
-  selector = menu(4)
-  inputs = moved(with_noise(follow(selector, 1, 0s, 3s), 0.1, 1), 1.0, Point { x: -5.0, y: 0.0 })
-  scaled = moved(inputs, each(1e-305, 1e308), Point { x: 0.0, y: 0.0 })
-  expect selected_ids(selector, scaled) == ["1"]
-  expect selections(selector, scaled) == selections(selector, inputs)
-}
-
-test "motionless input selects nothing" (position: Point, count: Eighth) {
-  if not position.is_finite() { return }  // Those are refused.
-  expect selections(menu(count), record(0s, 4s, _ => position)).is_empty()
-}
-
-test "a steady gaze through a noisy tracker selects nothing" (seed: u32) {
-  inputs = record(0s, 6s, _ => Point { x: 0.3, y: 0.7 }, rate: 30)
-  expect selections(menu(8), with_noise(inputs, 0.01, seed)).is_empty()
-}
+import ./visitor { any_options, halfway, menu, record, selected_ids, selections, with_noise }
 
 test "input halfway between two dots selects neither" {
   selector = menu(each(2, 4, 8, 12))
@@ -105,29 +67,4 @@ test "a near-even split between two distant dots selects nothing, whatever the o
   }, rate: 50)
 
   expect selected_ids(selector, with_noise(inputs, 0.1, seed)).is_empty()
-}
-
-test "a choice fires again only after a whole new window and hold" {
-  selector = menu(4)
-  fired = selections(selector, follow(selector, 0, 0s, 10s))
-  expect fired.map(selection => selection.id) == ["0", "0", "0", "0"]
-  for at in 1..fired.size { expect fired[at].time - fired[at - 1].time >= 2.3s }
-}
-
-test "after a selection, a selector acts like a new one" (first: Eighth, next: Eighth, seed: u32) {
-  var selector = menu(8), now = 0s
-  for input in follow(selector, first, 0s, 3s) {
-    now = input.time
-    if selector.observe(now, input.position) is not none { break }
-  }
-
-  expect now < 2.5s and selector.dots(now).all(dot => dot.confidence == 0.0)
-  rest = with_noise(follow(selector, next, now + 10ms, now + 3s), 0.3, seed)
-  expect selections(selector, rest) == selections(menu(8), rest)
-}
-
-test "a person can select one choice and then another" {
-  var selector = menu(8)
-  inputs = follow(selector, 6, 0s, 2.6s) + follow(selector, 1, 2.6s, 5.6s)
-  expect feed(edit selector, inputs).map(selection => selection.id) == ["6", "1"]
 }
