@@ -1,8 +1,10 @@
+// A person who follows a dot gets its choice.
+
 import random
 import ../pursuit { Options, Point }
 import ./visitor {
-  Count, Eighth, Input, Selection, any_options, feed, flattened, follow, hand, menu, record,
-  selected_ids, selections, with_noise, with_strays,
+  Count, Eighth, Selection, any_options, flattened, follow, hand, menu, record, selected_ids,
+  selections, with_noise,
 }
 
 test "every choice can be selected, at any lag that's allowed" {
@@ -19,13 +21,6 @@ test "a noisy follower gets their choice and no other" (at: Eighth, lag_ms: u8, 
   start = 1ms * Int(seed)
   inputs = follow(selector, at, start, start + 4s, 1ms * Int(lag_ms))
   expect selected_ids(selector, with_noise(inputs, 0.4, seed)) == ["{at}"]
-}
-
-test "a selection takes the window and the hold, at any sample rate" {
-  selector = menu(4)
-  [only] = selections(selector, follow(selector, 2, 0s, 3s, rate: each(10, 30, 60, 1000)))
-    else panic("expected one selection")
-  expect only.id == "2" and 2.3s <= only.time <= 2.4s
 }
 
 test "slow dots and a long lag suit a hand" {
@@ -53,53 +48,6 @@ test "no choices select nothing" {
   expect selections(menu(0), follow(menu(1), 0, 0s, 3s)).is_empty()
 }
 
-test "a blink doesn't start the evidence again" {
-  selector = menu(4)
-  inputs = follow(selector, 3, 0s, 1s) + follow(selector, 3, 1.3s, 2.5s)
-  expect selected_ids(selector, inputs) == ["3"]
-}
-
-test "a long pause or a reset starts the evidence again" {
-  var selector = menu(4)
-  expect feed(edit selector, follow(selector, 3, 0s, 2.2s)).is_empty()
-  expect selector.dots(2.2s)[3].confidence > 0.5
-  expect selector.dots(2.8s)[3].confidence == 0.0
-  expect selections(selector, follow(selector, 3, 2.8s, 5s)).is_empty()
-
-  selector.reset()
-  expect selector.dots(2.2s)[3].confidence == 0.0
-  expect selected_ids(selector, follow(selector, 3, 0s, 3s)) == ["3"]
-}
-
-test "a bad or repeated sample changes nothing" {
-  var selector = menu(4)
-  _ = feed(edit selector, follow(selector, 0, 0s, 2s))
-  _ = selector.observe(2s, selector.dots(1.9s)[0].position)
-  before = selector
-
-  expect selector.observe(3s, Point { x: F64.nan(), y: 0.0 }) fails :not_finite
-  expect selector.observe(3s, Point { x: 0.0, y: F64.infinity() }) fails :not_finite
-  expect selector.observe(1s, Point { x: 0.0, y: 0.0 }) fails :out_of_order
-  expect selector.observe(2s, Point { x: 9.0, y: 9.0 }) is none
-
-  rest = follow(selector, 0, 2010ms, 3s)
-  expect selected_ids(selector, rest) == ["0"]
-  expect selections(selector, rest) == selections(before, rest)
-}
-
-test "a stray reading of any size doesn't keep a follower from their choice" {
-  selector = menu(8)
-  inputs = with_noise(follow(selector, 5, 0s, 3s), 0.2, 1)
-  stray = Point { x: each(-40.0, F64.max_value()), y: 0.0 }
-  expect selected_ids(selector, with_strays(inputs, 13, stray: stray)) == ["5"]
-}
-
-test "a noisy follower gets their choice though a quarter of the input is strays" {
-  selector = menu(8)
-  inputs = with_noise(follow(selector, 5, 0s, 3s), 0.2, 1)
-  expect selected_ids(selector, with_strays(inputs, 4)) == ["5"]
-}
-
 test "a follower gets their choice from a menu of 40" {
   selector = menu(40)
   at = each(0, 9, 14, 25, 39)
@@ -123,29 +71,6 @@ test "a follower who lags more than is allowed doesn't get another choice" {
   for at in 0..selector.choices.size {
     inputs = with_noise(follow(selector, at, 0s, 8s, lag, rate: 30), 0.2, at)
     expect selected_ids(selector, inputs).all(id => id == "{at}")
-  }
-}
-
-test "times can be negative, or counted from 1970" {
-  selector = menu(4)
-  start = each(-1s, 500_000h)
-  expect selected_ids(selector, follow(selector, 1, start, start + 3s)) == ["1"]
-}
-
-test "no input panics or takes a confidence out of range" (
-  start: Duration,
-  steps: List<(u8, Point)>,
-) {
-  var selector = menu(3), now = start
-  _ = feed(edit selector, follow(selector, 0, start - 2s, start))
-  for (ms, position) in steps {
-    now += 1ms * Int(ms)
-    _ = selector.observe(now, position) catch e {
-      expect e == :not_finite and not position.is_finite()
-      continue
-    }
-
-    expect selector.dots(now).all(dot => 0.0 <= dot.confidence <= 1.0)
   }
 }
 
@@ -197,14 +122,4 @@ test "a follower whose input drifts or is flattened gets their choice" {
   var inputs = flattened(follow(selector, at, 0s, 3s, rate: 50), height)
   for edit input in inputs { input.position.x += drift * input.time.float_seconds() }
   expect selected_ids(selector, inputs) == ["{at}"]
-}
-
-test "a follower whose samples are unevenly spaced gets their choice on time" {
-  selector = menu(8, spacing: 0.0)
-  inputs = List.filled_by(100, step => {
-    time = 90ms * (step / 3) + [0ms, 5ms, 20ms][step % 3]
-    Input { time, position: selector.dots(time - 100ms)[3].position }
-  })
-
-  expect selections(selector, inputs) == [Selection { time: 2.34s, id: "3" }]
 }

@@ -1,7 +1,25 @@
 // What happens when the samples stop for a while.
 
 import ../pursuit { Options }
-import ./visitor { Selection, feed, follow, menu, selections }
+import ./visitor { Selection, feed, follow, menu, selected_ids, selections }
+
+test "a blink doesn't start the evidence again" {
+  selector = menu(4)
+  inputs = follow(selector, 3, 0s, 1s) + follow(selector, 3, 1.3s, 2.5s)
+  expect selected_ids(selector, inputs) == ["3"]
+}
+
+test "a long pause or a reset starts the evidence again" {
+  var selector = menu(4)
+  expect feed(edit selector, follow(selector, 3, 0s, 2.2s)).is_empty()
+  expect selector.dots(2.2s)[3].confidence > 0.5
+  expect selector.dots(2.8s)[3].confidence == 0.0
+  expect selections(selector, follow(selector, 3, 2.8s, 5s)).is_empty()
+
+  selector.reset()
+  expect selector.dots(2.2s)[3].confidence == 0.0
+  expect selected_ids(selector, follow(selector, 3, 0s, 3s)) == ["3"]
+}
 
 test "a pause of up to 500 ms keeps the evidence" {
   var selector = menu(4)

@@ -1,8 +1,23 @@
-// A tracker may give a stray reading at regular intervals, which can fall in step with the judging.
+// A tracker may give stray readings. Those at regular intervals can fall in step with the judging.
 
 import random
-import ../pursuit { Options }
-import ./visitor { Selection, follow, hand, menu, selected_ids, selections, with_strays }
+import ../pursuit { Options, Point }
+import ./visitor {
+  Selection, follow, hand, menu, selected_ids, selections, with_noise, with_strays,
+}
+
+test "a stray reading of any size doesn't keep a follower from their choice" {
+  selector = menu(8)
+  inputs = with_noise(follow(selector, 5, 0s, 3s), 0.2, 1)
+  stray = Point { x: each(-40.0, F64.max_value()), y: 0.0 }
+  expect selected_ids(selector, with_strays(inputs, 13, stray: stray)) == ["5"]
+}
+
+test "a noisy follower gets their choice though a quarter of the input is strays" {
+  selector = menu(8)
+  inputs = with_noise(follow(selector, 5, 0s, 3s), 0.2, 1)
+  expect selected_ids(selector, with_strays(inputs, 4)) == ["5"]
+}
 
 test "regular strays don't keep a follower from their choice, whichever sample they start on" {
   selector = menu(8, spacing: 0.0)

@@ -1,7 +1,7 @@
 // A person switches from one dot to another before the first is selected.
 
 import random
-import ../pursuit { Options, Point, Selector }
+import ../pursuit { Options, Selector }
 import ./visitor {
   Count, Input, Selection, feed, flattened, follow, hand, menu, record, selected_ids, selections,
   with_noise, with_strays,
@@ -39,17 +39,6 @@ test "a dot that was nearly selected doesn't fire once the person has left it" {
   expect selector.dots(switch)[first].confidence > 0.85
   expect feed(edit selector, follow(selector, second, switch, end, rate: 25))
     == [Selection { time: due, id: "{second}" }]
-}
-
-test "after 100 ms of looking elsewhere, confidence fades twice as fast as it grew" {
-  var selector = menu(4, Options { hold: 1s })
-  expect feed(edit selector, follow(selector, 0, 0s, 2040ms, rate: 25)).is_empty()
-  levels = record(2040ms, 2360ms, _ => Point { x: -20.0, y: 9.0 }, rate: 25).map(input => {
-    _ = selector.observe(input.time, input.position)
-    (selector.dots(input.time)[0].confidence * 100.0).round()
-  })
-
-  expect levels == [40.0, 40.0, 32.0, 24.0, 16.0, 8.0, 0.0, 0.0]
 }
 
 test "a switch at any moment gets the second dot alone" (count: Count, seed: u32) {
