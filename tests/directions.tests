@@ -1,7 +1,8 @@
 // A choice asks which way its dot goes. With room for up to 8, motions 0, 3, 4 and 7 go clockwise.
 
-import ../pursuit { BadChoice, Selector, TooManyChoices }
-import ./menus { following, listed, motion_numbers }
+import random
+import ../pursuit { BadChoice, Direction, Options, Selector, TooManyChoices }
+import ./menus { SmallRoom, any_list, following, listed, motion_numbers }
 import ./visitor { Selection, feed, selections }
 
 test "quieter and louder go the ways that they ask, and keep their order" {
@@ -68,4 +69,43 @@ test "a list's other faults come before its directions" {
   var selector = Selector.with_room([], 4)
   expect selector.set_choices(listed("a+ b+ c+ a")) fails BadChoice.repeated_id("a")
   expect selector.set_choices(listed("a+ b+ c+ d e")) fails TooManyChoices { count: 5, room: 4 }
+}
+
+// Returns the way that a dot is seen to go, on a display whose y axis points down.
+fn seen_direction(selector: Selector, at: Size, time: Duration) -> Direction {
+  center = selector.choices[at].center
+  from = selector.dots(time)[at].position.minus(center)
+  to = selector.dots(time + 20ms)[at].position.minus(center)
+  if from.x * to.y > from.y * to.x { :clockwise } else { :counterclockwise }
+}
+
+fn expect_dots_go_as_asked(selector: Selector, time: Duration) {
+  for at, choice in selector.choices {
+    if choice.direction is some(asked) { expect seen_direction(selector, at, time) == asked }
+  }
+}
+
+test "a dot is never seen to go against its choice, even after a refusal" (
+  room: SmallRoom,
+  options: Options,
+  seed: u32,
+) {
+  var rng = random.new(seed), selector = Selector.with_room([], room, options)
+  for _ in 0..20 {
+    selector.set_choices(any_list(edit rng, room, 0.6)) catch BadChoice.no_motion(_) {}
+    expect_dots_go_as_asked(selector, 1ms * rng.below(60_000))
+  }
+}
+
+test "with room for twice the longest list, every direction is granted" (
+  options: Options,
+  seed: u32,
+) {
+  var rng = random.new(seed)
+  most = rng.between(1, 8)
+  var selector = Selector.with_room(any_list(edit rng, most, 1.0), most * 2, options)
+  for _ in 0..20 {
+    expect_dots_go_as_asked(selector, 1ms * rng.below(60_000))
+    selector.set_choices(any_list(edit rng, most, 0.8))
+  }
 }

@@ -1,7 +1,8 @@
-// Menus whose choices share one orbit, for the tests of room, disabling and changes.
+// Lists of choices and changes to them, for the tests beside this file.
 
-import ../pursuit { Choice, Dot, Point, Selector }
-import ./visitor { Input, Selection, follow, menu }
+import random
+import ../pursuit { Choice, Direction, Dot, Point, Selector }
+import ./visitor { Input, Selection, follow, menu, with_noise }
 
 // Returns a choice for each word. One that's in parentheses is disabled. One that ends in +
 // asks for clockwise, and one that ends in - for counterclockwise.
@@ -66,4 +67,37 @@ pub fn expect_no_confidence(frames: [Frame], id: Str, start: Duration, end: Dura
 
 pub fn fired(frames: [Frame]) -> List<Selection> {
   frames.filter_map(frame => frame.selected.map(id => Selection { time: frame.time, id }))
+}
+
+pub type SmallRoom = Int where 1 <= it <= 6
+
+// Returns up to `most` choices in any order, drawn from few ids so that they often come back.
+// `asking` is the chance that each asks for a direction.
+pub fn any_list(edit rng: random.Rng, most: Size, asking: F64 = 0.0) -> List<Choice> {
+  rng.sample(listed("a b c d e f g h"), rng.between(0, most)).map(choice => {
+    Choice {
+      ..choice,
+      center: Point { x: rng.float(), y: 0.0 },
+      enabled: rng.chance(0.8),
+      direction: if rng.chance(asking) { Direction.all[rng.below(2)] } else { none },
+    }
+  })
+}
+
+// Follows one motion after another, each for up to twice as long as a selection takes, and
+// sometimes blinks or pauses in between.
+pub fn wander(edit rng: random.Rng, full: Selector, selection_time: Duration) -> List<Input> {
+  var inputs = List<Input>(), now = 1ms * rng.below(60_000)
+  for _ in 0..3 {
+    end = now + selection_time * rng.between(50, 200) / 100
+    inputs.append(follow(full, rng.below(full.choices.size), now, end, 0s, rng.between(15, 40)))
+    now = end + if rng.chance(0.3) { 1ms * rng.below(800) } else { 0s }
+  }
+
+  with_noise(inputs, 0.05, rng.below(1000))
+}
+
+pub fn direction_of(selector: Selector, id: Str) -> Direction? {
+  at = try selector.choices.find_where(choice => choice.id == id)
+  selector.motions()[at].direction
 }

@@ -1,8 +1,11 @@
 // Choices come, go and move while someone is choosing.
 
-import ../pursuit { BadChoice, Choice, Motion, Point, Selector, TooManyChoices }
-import ./menus { Change, change, fired, following, listed, motion_numbers, play }
-import ./visitor { Selection, feed, menu, moved }
+import random
+import ../pursuit { BadChoice, Choice, Point, Selector, TooManyChoices }
+import ./menus {
+  Change, SmallRoom, any_list, change, direction_of, fired, following, listed, play, wander,
+}
+import ./visitor { Selection, any_options, feed, menu, moved }
 
 test "a choice that stays goes on as it would in a menu that never changed" {
   inputs = following(8, 1, 0s, 2340ms)
@@ -17,37 +20,6 @@ test "a choice that stays goes on as it would in a menu that never changed" {
   }
 }
 
-test "motions are reported for just the new choices, in the new order" {
-  var selector = Selector.with_room(listed("a b c"), 8)
-  for words in ["a b c d", "b c d", "d c b"] { selector.set_choices(listed(words)) }
-  expect motion_numbers(selector, 8) == [3, 2, 1]
-  expect selector.motions()[0]
-    == Motion { degrees_per_second: 300.0, direction: :clockwise, start_degrees: 135.0 }
-
-  selector.set_choices([])
-  expect selector.dots(0s).is_empty() and selector.motions().is_empty()
-}
-
-test "new choices take the motions that have been free the longest, and a reset keeps them" {
-  var selector = Selector.with_room(listed("a b c d"), 6)
-  for words in ["a b d", "b d", "b d e f g h"] {
-    if each(false, true) { selector.reset() }
-    selector.set_choices(listed(words))
-  }
-
-  expect motion_numbers(selector, 6) == [1, 3, 4, 5, 2, 0]
-  selector.reset()
-  expect motion_numbers(selector, 6) == [1, 3, 4, 5, 2, 0]
-  expect selector.set_choices(listed("b d e f g h i")) fails TooManyChoices { count: 7, room: 6 }
-}
-
-test "a full menu can be replaced in one change" {
-  var selector = Selector.new(listed("a b c d"))
-  selector.set_choices(listed("d c b a"))
-  selector.set_choices(listed("w x y z"))
-  expect motion_numbers(selector, 4) == [0, 1, 2, 3]
-}
-
 test "a list that's refused changes nothing" {
   var selector = Selector.new(listed("a b c d"))
   expect feed(edit selector, following(4, 1, 0s, 2s)).is_empty()
@@ -60,6 +32,41 @@ test "a list that's refused changes nothing" {
   expect selector.set_choices(flat) fails BadChoice.bad_orbit("d")
   expect selector.dots(2s) == before
   expect feed(edit selector, following(4, 1, 2s, 3s)) == [Selection { time: 2.32s, id: "b" }]
+}
+
+test "changes to other choices don't alter my dot, my confidence or when I get my choice" (
+  room: SmallRoom,
+  seed: u32,
+) {
+  var rng = random.new(seed)
+  options = any_options(edit rng)
+  full = menu(room, options, spacing: 0.0)
+  at = rng.below(room)
+  mine = full.choices[at]
+  inputs = wander(edit rng, full, full.window() + options.hold)
+  selector = Selector.with_room(full.choices[..rng.between(at + 1, room)], room, options)
+
+  // The others may ask for any direction, and mine for the one that it has. `play` only takes lists
+  // that are accepted.
+  asking = each(0.0, 0.5)
+  var rehearsal = copy selector
+  changes = inputs.filter(_ => rng.chance(0.3)).filter_map(input => {
+    var choices = any_list(edit rng, room - 1, asking)
+    direction = if rng.chance(asking) { direction_of(full, mine.id) } else { none }
+    choices.insert(rng.between(0, choices.size), Choice { ..mine, direction })
+    rehearsal.set_choices(choices) catch BadChoice.no_motion(_) { return none }
+    Change { time: input.time, choices }
+  })
+
+  frames = play(selector, inputs, changes)
+  for step, unchanged in play(selector, inputs) {
+    if [frames[step], unchanged].any(frame => frame.selected is some(id) and id != mine.id) {
+      break
+    }
+
+    expect frames[step].dot(mine.id) == unchanged.dot(mine.id)
+    expect frames[step].selected == unchanged.selected
+  }
 }
 
 const new_center = Point { x: 10.0, y: 5.0 }

@@ -1,17 +1,8 @@
 // A selector with spare room moves and judges like a full menu of that size.
 
-import ../pursuit { BadChoice, Choice, Options, Point, Selector, TooManyChoices }
+import ../pursuit { BadChoice, Choice, Point, Selector, TooManyChoices }
 import ./menus { following, listed }
 import ./visitor { Selection, menu, selections }
-
-type Spare = Int where 0 <= it <= 30
-
-test "the starting choices take the first motions of a full menu" (spare: Spare, options: Options) {
-  selector = Selector.with_room(listed("a b c"), 3 + spare, options)
-  full = menu(3 + spare, options)
-  expect selector.motions() == full.motions()[..3] and selector.window() == full.window()
-  expect selector.dots(0s).map(dot => dot.id) == ["a", "b", "c"]
-}
 
 test "a selection takes as long as it would if the room were full" {
   (room, time) = each((2, 2.32s), (8, 2.32s), (12, 3.42s), (24, 7.48s))

@@ -1,8 +1,12 @@
 // A choice that's new, or enabled again, inherits nothing that was done before.
 
-import ../pursuit { Point, Selector }
-import ./menus { change, expect_no_confidence, fired, following, listed, motion_numbers, play }
-import ./visitor { Selection, feed, record }
+import random
+import ../pursuit { BadChoice, Point, Selector }
+import ./menus {
+  SmallRoom, any_list, change, direction_of, expect_no_confidence, fired, following, listed,
+  motion_numbers, play, wander,
+}
+import ./visitor { Selection, any_options, feed, follow, menu, record }
 
 test "a choice that replaces one that was nearly selected waits a window and a hold" {
   selector = Selector.new(listed("a b c d"))
@@ -83,4 +87,56 @@ test "a reset forgets a wait, since the clock may have been set back" {
   selector.reset()
   expect selector.dots(0s).map(dot => dot.enabled) == [false, true, true, true]
   expect feed(edit selector, following(4, 1, 0s, 3s)) == [Selection { time: 2.32s, id: "b" }]
+}
+
+test "no choice is selected until it has been enabled for a window and a hold" (
+  room: SmallRoom,
+  seed: u32,
+) {
+  var rng = random.new(seed)
+  options = any_options(edit rng)
+  var selector = Selector.with_room(any_list(edit rng, room), room, options)
+  window = selector.window()
+  asking = each(0.0, 0.5)
+
+  // The first sample since each choice was last missing, disabled or turned around.
+  var since = Map<Text, Duration>()
+  for input in wander(edit rng, menu(room, options, spacing: 0.0), window + options.hold) {
+    // A choice is often taken away and brought back with no sample between.
+    if rng.chance(0.02) {
+      former = copy selector.choices
+      changes = [any_list(edit rng, room, asking), former]
+      for choices in changes[..rng.between(1, 2)] {
+        before = copy selector
+        selector.set_choices(choices) catch BadChoice.no_motion(_) { continue }
+        since.retain((id, _) => choices.any(choice => choice.id == id and choice.enabled))
+        since.retain((id, _) => direction_of(selector, id) == direction_of(before, id))
+      }
+    }
+
+    for choice in selector.choices {
+      if choice.enabled and not since.has(choice.id) { since[choice.id] = input.time }
+    }
+
+    if selector.observe(input.time, input.position) is some(id) {
+      expect since.get(id) is some(start) and input.time - start >= window + options.hold
+    }
+
+    for dot in selector.dots(input.time) {
+      expect dot.confidence == 0.0
+        or (since.get(dot.id) is some(start) and input.time > start + window)
+    }
+  }
+}
+
+test "a follower gets a new choice on time, whatever the options" (room: SmallRoom, seed: u32) {
+  var rng = random.new(seed)
+  options = any_options(edit rng)
+  full = menu(room, options, spacing: 0.0)
+  selection_time = full.window() + options.hold
+  added = 20ms * rng.below(300)
+  inputs = follow(full, 0, 0s, added + selection_time + 100ms, 0s, rate: 50)
+  frames = play(Selector.with_room([], room, options), inputs, [change(added, "a")])
+  [selection] = fired(frames) else panic("expected one selection")
+  expect 0s <= selection.time - (added + selection_time) <= 40ms
 }
