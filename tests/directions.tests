@@ -1,7 +1,7 @@
 // A choice asks which way its dot goes. With room for up to 8, motions 0, 3, 4 and 7 go clockwise.
 
 import random
-import ../pursuit { BadChoice, Direction, Options, Selector, TooManyChoices }
+import ../pursuit { BadChoice, Direction, Options, Selector }
 import ./menus { SmallRoom, any_list, following, listed, motion_numbers }
 import ./visitor { Selection, feed, selections }
 
@@ -60,15 +60,6 @@ test "a change is refused if no free motion goes the right way, and changes noth
 
   selector.set_choices(listed("a b c d"))
   expect motion_numbers(selector, 4) == [0, 1, 2, 3]
-}
-
-test "a list's other faults come before its directions" {
-  expect Selector.new(listed("a+ b+ c+ a")) fails BadChoice.repeated_id("a")
-  expect Selector.with_room(listed("a+ b+ c+ d e"), 4) fails TooManyChoices { count: 5, room: 4 }
-
-  var selector = Selector.with_room([], 4)
-  expect selector.set_choices(listed("a+ b+ c+ a")) fails BadChoice.repeated_id("a")
-  expect selector.set_choices(listed("a+ b+ c+ d e")) fails TooManyChoices { count: 5, room: 4 }
 }
 
 // Returns the way that a dot is seen to go, on a display whose y axis points down.

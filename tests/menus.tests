@@ -23,6 +23,10 @@ pub fn listed(words: Str) -> List<Choice> {
   })
 }
 
+pub fn button(id: Str, x: F64 = 100.0, radius: F64 = 20.0) -> Choice {
+  Choice { id, center: Point { x, y: 50.0 }, radius }
+}
+
 // Follows one of the motions of a full menu, 100 ms late, with a sample every 20 ms.
 pub fn following(room: Size, motion: Size, start: Duration, end: Duration) -> List<Input> {
   follow(menu(room, spacing: 0.0), motion, start, end, rate: 50)

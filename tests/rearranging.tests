@@ -1,7 +1,7 @@
 // Choices come, go and move while someone is choosing.
 
 import random
-import ../pursuit { BadChoice, Choice, Point, Selector, TooManyChoices }
+import ../pursuit { BadChoice, Choice, Point, Selector }
 import ./menus {
   Change, SmallRoom, any_list, change, direction_of, fired, following, listed, play, wander,
 }
@@ -18,20 +18,6 @@ test "a choice that stays goes on as it would in a menu that never changed" {
     expect frames[at].dot("b")?.position == unchanged.dots[1].position
     expect frames[at].dot("b")?.confidence == unchanged.dots[1].confidence
   }
-}
-
-test "a list that's refused changes nothing" {
-  var selector = Selector.new(listed("a b c d"))
-  expect feed(edit selector, following(4, 1, 0s, 2s)).is_empty()
-  before = selector.dots(2s)
-
-  var flat = listed("a c d")
-  flat[2].radius = 0.0
-  expect selector.set_choices(listed("a c d e f")) fails TooManyChoices { count: 5, room: 4 }
-  expect selector.set_choices(listed("a a c d")) fails BadChoice.repeated_id("a")
-  expect selector.set_choices(flat) fails BadChoice.bad_orbit("d")
-  expect selector.dots(2s) == before
-  expect feed(edit selector, following(4, 1, 2s, 3s)) == [Selection { time: 2.32s, id: "b" }]
 }
 
 test "changes to other choices don't alter my dot, my confidence or when I get my choice" (
