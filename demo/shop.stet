@@ -1,4 +1,4 @@
-// A shop whose menu changes while a simulated customer is choosing. README.md shows this program.
+// A shop whose menu changes while a simulated customer is choosing.
 
 import ../pursuit { Choice, Point, Selector }
 

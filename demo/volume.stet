@@ -1,4 +1,4 @@
-// A volume control with a simulated listener. README.md shows this program.
+// A volume control with a simulated listener.
 
 import ../pursuit { Choice, Direction, Point, Selector }
 

@@ -1,5 +1,5 @@
 // A program that was written before menus could change. These stop building if a signature or a
-// failure that it relies on does. Its one mend is the arm for `:no_motion`, as README.md says.
+// failure that it relies on does. Its one mend is the arm for `:no_motion`.
 
 import ../pursuit { BadChoice, Choice, Dot, Motion, Options, Point, Selector }
 
